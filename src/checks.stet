@@ -1,0 +1,66 @@
+// A check: sightings of known markers that together say where the instrument stands.
+import ./geometry { Metres, Pose, Position, Reference, Tolerance, are_near, is_within }
+
+// Markers that are this many tolerances apart fix a direction to about a degree. Nearer ones would
+// fit almost any direction.
+const spread_in_tolerances = 50
+
+pub data MarkerSighting { marker: Text, reference: Reference }
+
+// Only `judge` makes one, so every Check has passed.
+pub type Check {
+  pub readonly sightings: List<MarkerSighting>,
+  pub readonly pose: Pose,
+  pub readonly tolerance: Tolerance,
+}
+  // It saw at least two markers that are in different places.
+  claim any a in @sightings {
+    any b in @sightings { a.reference.position != b.reference.position }
+  }
+
+  // Each was seen where it's known to be.
+  claim every sighting in @sightings { is_seen_in_place(sighting, @pose, @tolerance) }
+
+pub spec fn is_seen_in_place(sighting: MarkerSighting, pose: Pose, tolerance: Metres) -> Bool {
+  are_near(pose.locate(sighting.reference.reading), sighting.reference.position, tolerance)
+}
+
+pub type Verdict = too_few_markers | markers_disagree(worst: Text, miss: Metres) | passed(Check)
+
+pub fn MarkerSighting.fits(self, pose: Pose, tolerance: Tolerance) -> Bool {
+  claim result == is_seen_in_place(self, pose, tolerance)
+
+  is_within(pose.locate(@reference.reading), @reference.position, tolerance)
+}
+
+// Returns how far from its known position this pose puts the marker.
+pub fn MarkerSighting.miss(self, pose: Pose) -> Metres {
+  geometry.distance(pose.locate(@reference.reading), @reference.position)
+}
+
+fn are_apart(a: Position, b: Position, tolerance: Tolerance) -> Bool {
+  claim if result { a != b }
+
+  not is_within(a, Position { ..b, height: a.height }, tolerance * spread_in_tolerances)
+}
+
+fn fix_a_direction(sightings: [MarkerSighting], tolerance: Tolerance) -> Bool {
+  sightings.any(a => {
+    sightings.any(b => are_apart(a.reference.position, b.reference.position, tolerance))
+  })
+}
+
+pub fn judge(sightings: [MarkerSighting], tolerance: Tolerance) -> Verdict {
+  claim if result is :passed(passed) {
+    passed.sightings == sightings and passed.tolerance == tolerance
+  }
+
+  if not fix_a_direction(sightings, tolerance) { return :too_few_markers }
+  pose = geometry.resect(sightings.map(sighting => sighting.reference))
+  if sightings.all(sighting => sighting.fits(pose, tolerance)) {
+    return :passed(Check { sightings: copy sightings, pose, tolerance })
+  }
+
+  worst = sightings.max_by(sighting => sighting.miss(pose)) else panic("there are two or more")
+  :markers_disagree(worst.marker, worst.miss(pose))
+}

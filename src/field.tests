@@ -1,5 +1,6 @@
 // A pretend instrument for the tests. It works out readings from true places, which is the reverse
 // of what the program does, and shares none of the program's arithmetic.
+import ./events { Event, Marker, Sighting }
 import ./geometry { Distance, Metres, Position, Reading }
 
 pub fn at(east: Metres, north: Metres, height: Metres) -> Position {
@@ -22,4 +23,45 @@ pub fn Tripod.read(self, ground: Position) -> Reading {
     distance: Distance.of(slope) else panic("the target is in range"),
     target_height: 1.5,
   }
+}
+
+// A small site, with three markers and two places for the tripod.
+pub const marker_a = at(1000, 2000, 3400)
+pub const marker_b = at(1060, 2000, 3403)
+pub const marker_c = at(1030, 2050, 3398)
+pub const wall = at(1025.5, 2020.25, 3401)
+pub const stair = at(1040, 1990, 3399.5)
+pub const first_stand = Tripod { station: at(1020, 2010, 3402.5), zero: 73.0 }
+pub const second_stand = Tripod { station: at(1045, 2025, 3401), zero: 301.5 }
+
+pub fn marker_at(name: Str, position: Position) -> Marker {
+  Marker { name, east: position.east, north: position.north, height: position.height }
+}
+
+pub fn site_markers() -> List<Event> {
+  [
+    :marker(marker_at("A", marker_a)),
+    :marker(marker_at("B", marker_b)),
+    :marker(marker_at("C", marker_c)),
+  ]
+}
+
+pub fn Tripod.check(self, name: Str, ground: Position) -> Event {
+  :check(Sighting { name, reading: @read(ground) })
+}
+
+pub fn Tripod.point(self, name: Str, ground: Position) -> Event {
+  :point(Sighting { name, reading: @read(ground) })
+}
+
+pub fn Tripod.check_a_and_b(self) -> List<Event> { [@check("A", marker_a), @check("B", marker_b)] }
+
+pub fn Tripod.twisted(self, degrees: F64) -> Tripod { Tripod { ..self, zero: @zero + degrees } }
+
+// Allows for the rounding of the readings.
+pub fn is_at(found: Position?, truth: Position) -> Bool {
+  found is some(position)
+    and F64(position.east - truth.east).abs() < 0.001
+    and F64(position.north - truth.north).abs() < 0.001
+    and F64(position.height - truth.height).abs() < 0.001
 }

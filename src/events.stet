@@ -1,0 +1,27 @@
+// The things that happen in a survey. They're all that is saved: every coordinate is worked out
+// from them, in order.
+import ./geometry { Coordinate, Position, Reading }
+
+pub type Name = Text where is_name(it)
+pub type Note = Text where is_printable(it)
+
+fn is_name(text: Str) -> Bool {
+  not text.is_empty() and not text.has(' ') and is_printable(text)
+}
+
+fn is_printable(text: Str) -> Bool {
+  not text.chars.any(char => char == '\t' or char == '\n' or char.is_unsafe_to_print())
+}
+
+pub data Marker { name: Name, east: Coordinate, north: Coordinate, height: Coordinate }
+pub data Sighting { name: Name, reading: Reading, note: Note = "" }
+
+pub type Event =
+  | marker(Marker)   // A known marker is entered.
+  | check(Sighting)  // A marker is sighted.
+  | point(Sighting)  // A point is measured.
+  | moved            // The operator has moved the tripod.
+
+pub fn Marker.position(self) -> Position {
+  Position { east: @east, north: @north, height: @height }
+}

@@ -1,0 +1,207 @@
+// Decides, one event at a time, where the instrument stands and which points are confirmed.
+import ./checks { Check, MarkerSighting }
+import ./events { Event, Sighting }
+import ./geometry { Metres, Pose, Position, Reading, Reference, Tolerance, is_within }
+
+// One stand of the tripod. Setups are numbered from 1.
+pub data Setup { number: Size, pose: Pose, markers: List<Text> }
+
+// A check that found the instrument on this setup. Its points share it.
+pub data SetupCheck { setup: Setup, check: Check }
+
+// The latest measurement of a point. `record` is its event's number, counting from 1.
+pub data Shot { record: Size, reading: Reading, note: Text }
+
+pub data Confirmation { position: Position, before: Frozen<SetupCheck>, after: Frozen<SetupCheck> }
+
+pub table Doubt   | text: Str {
+  no_check_before | "no check before it"
+  check_failed    | "the check after it failed"
+  checks_disagree | "the checks before and after it disagree"
+  tripod_moved    | "the tripod was moved before a check"
+}
+
+pub type Fate = confirmed(Confirmation) | measure_again(Doubt)
+pub data SettledPoint { shot: Shot, fate: Fate }
+
+// What's known of the instrument.
+pub type Standing =
+  | unknown                      // It has no setup yet, or has been moved.
+  | in_doubt(Setup)              // A check of this setup has failed.
+  | checked(Frozen<SetupCheck>)  // This is the check before the next point.
+
+// What a marker's sighting showed. A `miss` is a distance from where a marker should be.
+pub type Finding =
+  | unknown_marker
+  | too_few_markers
+  | fits(setup: Size, miss: Metres)
+  | misses(setup: Size, miss: Metres)
+  | markers_disagree(worst: Text, miss: Metres)
+  | same_setup(Setup)
+  | new_setup(Setup, previous: Setup?)
+  | refined_setup(Setup)
+
+// What an event did: how many waiting points it confirmed, and how many it sent to be measured
+// again.
+pub data Report { finding: Finding? = none, confirmed: Size = 0, rejected: Size = 0 }
+
+// The marker sightings since the last point or move, with only the latest of each marker.
+data Round { sightings: List<MarkerSighting> = [], has_solved_setup: Bool = false }
+
+pub type Survey {
+  pub readonly tolerance: Tolerance,
+  pub readonly event_count: Size = 0,
+  pub readonly markers: Map<Text, Position> = Map(),
+  pub readonly setups: List<Setup> = [],
+  pub readonly standing: Standing = :unknown,
+  pub readonly awaiting: Map<Text, Shot> = Map(),
+  pub readonly settled: Map<Text, SettledPoint> = Map(),
+  round: Round = Round {},
+}
+
+pub fn Survey.new(tolerance: Tolerance) -> Survey { Survey { tolerance } }
+
+pub fn Survey.apply(edit self, event: Event) -> Report {
+  @event_count += 1
+  match event {
+    :marker(marker) => {
+      if not @markers.has(marker.name) { @markers[marker.name] = marker.position() }
+      Report {}
+    }
+    :check(sighting) => @sight_marker(sighting)
+    :point(sighting) => {
+      @measure_point(sighting)
+      Report {}
+    }
+    :moved => {
+      rejected = @reject_awaiting(:tripod_moved)
+      @standing = :unknown
+      @round = Round {}
+      Report { rejected }
+    }
+  }
+}
+
+fn Survey.measure_point(edit self, sighting: Sighting) {
+  shot = Shot { record: @event_count, reading: sighting.reading, note: sighting.note }
+  @round = Round {}
+  if @standing is :checked(_) {
+    _ = @settled.swap_remove(sighting.name)
+    @awaiting[sighting.name] = shot
+  } else {
+    _ = @awaiting.swap_remove(sighting.name)
+    @settled[sighting.name] = SettledPoint { shot, fate: :measure_again(:no_check_before) }
+  }
+}
+
+// Returns the setup that the instrument was last known to be on.
+pub fn Standing.setup(self) -> Setup? {
+  match self {
+    :unknown => none
+    :in_doubt(setup) => setup
+    :checked(before) => before.setup
+  }
+}
+
+fn Survey.sight_marker(edit self, sighting: Sighting) -> Report {
+  position = @markers.get(sighting.name) else return Report { finding: :unknown_marker }
+  reference = Reference { position, reading: sighting.reading }
+  latest = MarkerSighting { marker: sighting.name, reference }
+  @round.sightings.retain(earlier => earlier.marker != latest.marker)
+  @round.sightings.push(latest)
+
+  // One marker that's out of place is enough to fail a check, though it takes two to pass one.
+  previous = @standing.setup()
+  has_held =
+    previous is some(setup) and @round.sightings.all(each => each.fits(setup.pose, @tolerance))
+  rejected = if has_held { 0 } else { @fail_check() }
+
+  match checks.judge(@round.sightings, @tolerance) {
+    :too_few_markers => Report { finding: @finding_so_far(latest, previous), rejected }
+    :markers_disagree(worst, miss) => Report {
+      finding: :markers_disagree(worst, miss),
+      rejected: rejected + @fail_check(),
+    }
+    :passed(check) => {
+      if previous is some(setup) and has_held and not @round.has_solved_setup {
+        return @continue_setup(SetupCheck { setup, check })
+      }
+
+      Report { finding: @solve_setup(check, previous), rejected }
+    }
+  }
+}
+
+// Describes a sighting that doesn't yet complete a check.
+fn Survey.finding_so_far(self, latest: MarkerSighting, previous: Setup?) -> Finding {
+  setup = previous else return :too_few_markers
+  miss = latest.miss(setup.pose)
+  if not latest.fits(setup.pose, @tolerance) { return :misses(setup.number, miss) }
+  if @round.sightings.size == 1 { :fits(setup.number, miss) } else { :too_few_markers }
+}
+
+// Returns how many points that cost.
+fn Survey.fail_check(edit self) -> Size {
+  rejected = @reject_awaiting(:check_failed)
+  if @standing.setup() is some(setup) { @standing = :in_doubt(setup) }
+  rejected
+}
+
+fn Survey.reject_awaiting(edit self, doubt: Doubt) -> Size {
+  shots = replace(edit @awaiting, Map())
+  for name, shot in shots {
+    @settled[name] = SettledPoint { shot, fate: :measure_again(doubt) }
+  }
+
+  shots.size
+}
+
+// Each further marker in the round that solved a setup improves it, since it has no points yet.
+fn Survey.solve_setup(edit self, take check: Check, previous: Setup?) -> Finding {
+  is_refinement = @round.has_solved_setup
+  if is_refinement { _ = @setups.pop() }
+  markers = check.sightings.map(sighting => copy sighting.marker)
+  setup = Setup { number: @setups.size + 1, pose: check.pose, markers }
+  @setups.push(setup)
+  @round.has_solved_setup = true
+  @standing = :checked(Frozen.of(SetupCheck { setup, check }))
+  if is_refinement { :refined_setup(setup) } else { :new_setup(setup, previous) }
+}
+
+fn Survey.continue_setup(edit self, take passed: SetupCheck) -> Report {
+  var report = Report { finding: :same_setup(passed.setup) }
+  after = Frozen.of(passed)
+  if @standing is :checked(before) {
+    for name, shot in replace(edit @awaiting, Map()) {
+      fate = fate_between(before, shot.reading, after, @tolerance)
+      if fate is :confirmed(_) { report.confirmed += 1 } else { report.rejected += 1 }
+      @settled[name] = SettledPoint { shot, fate }
+    }
+  }
+
+  @standing = :checked(after)
+  report
+}
+
+// The checks are compared at the point itself, because a twist of the tripod that's too small to
+// show at a nearby marker can still throw a distant point well out.
+fn fate_between(
+  before: Frozen<SetupCheck>,
+  reading: Reading,
+  after: Frozen<SetupCheck>,
+  tolerance: Tolerance,
+) -> Fate {
+  position = before.setup.pose.locate(reading)
+  by_before = before.check.pose.locate(reading)
+  by_after = after.check.pose.locate(reading)
+  do_agree = is_within(by_before, by_after, tolerance)
+    and is_within(position, by_before, tolerance)
+    and is_within(position, by_after, tolerance)
+  if not do_agree { return :measure_again(:checks_disagree) }
+  :confirmed(Confirmation { position, before, after })
+}
+
+// Returns where the point is, if it's confirmed.
+pub fn Survey.position_of(self, name: Str) -> Position? {
+  if (try @settled.get(name)).fate is :confirmed(found) { found.position } else { none }
+}

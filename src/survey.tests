@@ -1,0 +1,98 @@
+import ./field {
+  at, first_stand, is_at, marker_a, marker_b, marker_c, second_stand, site_markers, stair, wall,
+}
+
+fn Survey.apply_all(edit self, events: [Event]) -> Report {
+  var last = Report {}
+  for event in events { last = @apply(event) }
+  last
+}
+
+fn Survey.doubt_of(self, name: Str) -> Doubt? {
+  if (try @settled.get(name)).fate is :measure_again(doubt) { doubt } else { none }
+}
+
+// The first setup has been solved, and the wall has been measured from it.
+fn with_wall_awaiting() -> Survey {
+  var survey = Survey.new(0.02)
+  _ = survey.apply_all(site_markers() + first_stand.check_a_and_b())
+  _ = survey.apply(first_stand.point("wall", wall))
+  survey
+}
+
+test "a point waits until both markers of the next check are sighted" {
+  var survey = with_wall_awaiting()
+  expect survey.apply(first_stand.check("C", marker_c)).finding is some(:fits(1, _))
+  _ = survey.apply(first_stand.check("C", marker_c))
+  expect survey.awaiting.has("wall") and survey.position_of("wall") is none
+
+  expect survey.apply(first_stand.check("A", marker_a))
+    is Report { finding: some(:same_setup(_)), confirmed: 1, rejected: 0 }
+  expect is_at(survey.position_of("wall"), wall) and survey.awaiting.is_empty()
+}
+
+test "a point with no check before it is never confirmed" {
+  var survey = Survey.new(0.02)
+  _ = survey.apply_all(site_markers() + [first_stand.point("wall", wall)])
+  _ = survey.apply_all(first_stand.check_a_and_b() + first_stand.check_a_and_b())
+  expect survey.doubt_of("wall") == :no_check_before
+}
+
+test "a knocked tripod costs the waiting points, and gets a new setup" {
+  var survey = with_wall_awaiting()
+  knocked = first_stand.twisted(0.5)
+  expect survey.apply(knocked.check("A", marker_a))
+    is Report { finding: some(:misses(1, _)), rejected: 1, .. }
+  expect survey.apply(knocked.check("B", marker_b)).finding is some(:new_setup(_, some(_)))
+  expect survey.doubt_of("wall") == :check_failed
+
+  _ = survey.apply_all([knocked.point("wall", wall)] + knocked.check_a_and_b())
+  expect is_at(survey.position_of("wall"), wall) and survey.setups.size == 2
+}
+
+test "a good check doesn't make up for a failed one, though the setup goes on" {
+  var survey = with_wall_awaiting()
+  _ = survey.apply(first_stand.twisted(0.5).check("A", marker_a))
+  expect survey.apply_all(first_stand.check_a_and_b()).finding is some(:same_setup(_))
+  expect survey.doubt_of("wall") == :check_failed
+}
+
+test "a twist that the markers hardly show still costs a distant point" {
+  var survey = with_wall_awaiting()
+  twisted = first_stand.twisted(0.02)  // This is 14 mm at B, and 100 mm at the ridge.
+  _ = survey.apply(twisted.point("ridge", at(1020, 2300, 3450)))
+  expect survey.apply_all(twisted.check_a_and_b()) is Report { confirmed: 1, rejected: 1, .. }
+  expect survey.doubt_of("ridge") == :checks_disagree
+}
+
+test "moving the tripod costs only the points that were waiting" {
+  var survey = with_wall_awaiting()
+  _ = survey.apply_all(first_stand.check_a_and_b() + [first_stand.point("stair", stair), :moved])
+  expect survey.apply_all(second_stand.check_a_and_b()).finding is some(:new_setup(_, none))
+  expect is_at(survey.position_of("wall"), wall) and survey.doubt_of("stair") == :tripod_moved
+}
+
+test "a third marker refines a new setup, or puts it in doubt" {
+  var survey = Survey.new(0.02)
+  _ = survey.apply_all(site_markers() + first_stand.check_a_and_b())
+  expect survey.apply(first_stand.check("C", at(1030, 2050, 3398.3))).finding
+    is some(:markers_disagree("C", _))
+  expect survey.standing is :in_doubt(_)
+
+  expect survey.apply(first_stand.check("C", marker_c)).finding is some(:refined_setup(_))
+  expect survey.setups.map(setup => setup.markers.join(" ")) == ["A B C"]
+}
+
+test "a mistyped marker's name costs nothing" {
+  var survey = with_wall_awaiting()
+  expect survey.apply(first_stand.check("a", marker_a)).finding is some(:unknown_marker)
+  expect survey.apply_all(first_stand.check_a_and_b()).confirmed == 1
+}
+
+test "the latest measurement of a point is the one that counts" {
+  var survey = with_wall_awaiting()
+  _ = survey.apply_all(first_stand.check_a_and_b() + [first_stand.point("wall", stair)])
+  expect survey.position_of("wall") is none
+  _ = survey.apply_all(first_stand.check_a_and_b())
+  expect is_at(survey.position_of("wall"), stair)
+}

@@ -21,6 +21,7 @@ pub type Event =
   | check(Sighting)  // A marker is sighted.
   | point(Sighting)  // A point is measured.
   | moved            // The operator has moved the tripod.
+  | restart          // The recorder starts, perhaps after a power cut.
 
 pub fn Marker.position(self) -> Position {
   Position { east: @east, north: @north, height: @height }

@@ -26,9 +26,10 @@ pub data SettledPoint { shot: Shot, fate: Fate }
 
 // What's known of the instrument.
 pub type Standing =
-  | unknown                      // It has no setup yet, or has been moved.
-  | in_doubt(Setup)              // A check of this setup has failed.
-  | checked(Frozen<SetupCheck>)  // This is the check before the next point.
+  | unknown                        // It has no setup yet, or has been moved.
+  | in_doubt(Setup)                // A check of this setup has failed.
+  | restarted(Frozen<SetupCheck>)  // This is the check before the points that are waiting.
+  | checked(Frozen<SetupCheck>)    // This is the check before the next point.
 
 // What a marker's sighting showed. A `miss` is a distance from where a marker should be.
 pub type Finding =
@@ -45,7 +46,7 @@ pub type Finding =
 // again.
 pub data Report { finding: Finding? = none, confirmed: Size = 0, rejected: Size = 0 }
 
-// The marker sightings since the last point or move, with only the latest of each marker.
+// The marker sightings since the last point, move or restart, with only the latest of each marker.
 data Round { sightings: List<MarkerSighting> = [], has_solved_setup: Bool = false }
 
 pub type Survey {
@@ -79,6 +80,11 @@ pub fn Survey.apply(edit self, event: Event) -> Report {
       @round = Round {}
       Report { rejected }
     }
+    :restart => {
+      if @standing is :checked(before) { @standing = :restarted(before) }
+      @round = Round {}
+      Report {}
+    }
   }
 }
 
@@ -99,7 +105,7 @@ pub fn Standing.setup(self) -> Setup? {
   match self {
     :unknown => none
     :in_doubt(setup) => setup
-    :checked(before) => before.setup
+    :restarted(before) | :checked(before) => before.setup
   }
 }
 
@@ -171,7 +177,7 @@ fn Survey.solve_setup(edit self, take check: Check, previous: Setup?) -> Finding
 fn Survey.continue_setup(edit self, take passed: SetupCheck) -> Report {
   var report = Report { finding: :same_setup(passed.setup) }
   after = Frozen.of(passed)
-  if @standing is :checked(before) {
+  if @standing is :restarted(before) | :checked(before) {
     for name, shot in replace(edit @awaiting, Map()) {
       fate = fate_between(before, shot.reading, after, @tolerance)
       if fate is :confirmed(_) { report.confirmed += 1 } else { report.rejected += 1 }

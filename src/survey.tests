@@ -96,3 +96,25 @@ test "the latest measurement of a point is the one that counts" {
   _ = survey.apply_all(first_stand.check_a_and_b())
   expect is_at(survey.position_of("wall"), stair)
 }
+
+test "after a restart, markers that are in place continue the setup and confirm its points" {
+  var survey = with_wall_awaiting()
+  expect survey.apply_all([:restart, :restart] + first_stand.check_a_and_b())
+    is Report { finding: some(:same_setup(_)), confirmed: 1, rejected: 0 }
+  expect is_at(survey.position_of("wall"), wall)
+}
+
+test "after a restart, markers that are out of place solve a new setup" {
+  var survey = with_wall_awaiting()
+  now = each(second_stand, first_stand.twisted(90.0))  // An instrument may forget its zero.
+  expect survey.apply_all([:restart] + now.check_a_and_b()).finding is some(:new_setup(setup, _))
+    and is_at(setup.pose.station, now.station)
+  expect survey.doubt_of("wall") == :check_failed
+}
+
+test "a sighting from before a restart is no part of the check after it" {
+  var survey = with_wall_awaiting()
+  _ = survey.apply_all([first_stand.check("A", marker_a), :restart])
+  _ = survey.apply_all([first_stand.check("B", marker_b), first_stand.point("stair", stair)])
+  expect survey.awaiting.has("wall") and survey.doubt_of("stair") == :no_check_before
+}

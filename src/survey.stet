@@ -34,6 +34,7 @@ pub type Standing =
 // What a marker's sighting showed. A `miss` is a distance from where a marker should be.
 pub type Finding =
   | unknown_marker
+  | unconfirmed_marker
   | too_few_markers
   | fits(setup: Size, miss: Metres)
   | misses(setup: Size, miss: Metres)
@@ -52,7 +53,7 @@ data Round { sightings: List<MarkerSighting> = [], has_solved_setup: Bool = fals
 pub type Survey {
   pub readonly tolerance: Tolerance,
   pub readonly event_count: Size = 0,
-  pub readonly markers: Map<Text, Position> = Map(),
+  pub readonly markers: Map<Text, Position?> = Map(),  // none if it's a point that isn't confirmed
   pub readonly setups: List<Setup> = [],
   pub readonly standing: Standing = :unknown,
   pub readonly awaiting: Map<Text, Shot> = Map(),
@@ -66,7 +67,11 @@ pub fn Survey.apply(edit self, event: Event) -> Report {
   @event_count += 1
   match event {
     :marker(marker) => {
-      if not @markers.has(marker.name) { @markers[marker.name] = marker.position() }
+      @place_marker(marker.name, marker.position())
+      Report {}
+    }
+    :promote(name) => {
+      @place_marker(name, @position_of(name))
       Report {}
     }
     :check(sighting) => @sight_marker(sighting)
@@ -86,6 +91,13 @@ pub fn Survey.apply(edit self, event: Event) -> Report {
       Report {}
     }
   }
+}
+
+pub fn Survey.marker_position(self, name: Str) -> Position? { try @markers.get(name) }
+
+// A marker that has a position keeps it, since setups may have been solved from it.
+fn Survey.place_marker(edit self, name: Str, position: Position?) {
+  if @marker_position(name) is none { @markers[name] = position }
 }
 
 fn Survey.measure_point(edit self, sighting: Sighting) {
@@ -110,7 +122,11 @@ pub fn Standing.setup(self) -> Setup? {
 }
 
 fn Survey.sight_marker(edit self, sighting: Sighting) -> Report {
-  position = @markers.get(sighting.name) else return Report { finding: :unknown_marker }
+  if not @markers.has(sighting.name) { return Report { finding: :unknown_marker } }
+
+  // Nobody can tell whether this sighting shows a move, so it can't be passed over.
+  position = @marker_position(sighting.name)
+    else return Report { finding: :unconfirmed_marker, rejected: @fail_check() }
   reference = Reference { position, reading: sighting.reading }
   latest = MarkerSighting { marker: sighting.name, reference }
   @round.sightings.retain(earlier => earlier.marker != latest.marker)

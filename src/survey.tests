@@ -118,3 +118,17 @@ test "a sighting from before a restart is no part of the check after it" {
   _ = survey.apply_all([first_stand.check("B", marker_b), first_stand.point("stair", stair)])
   expect survey.awaiting.has("wall") and survey.doubt_of("stair") == :no_check_before
 }
+
+test "a promoted point is a marker for later setups, and stays put if it's measured again" {
+  var survey = with_wall_awaiting()
+  _ = survey.apply_all(first_stand.check_a_and_b() + [:promote("wall"), :moved])
+  round = [second_stand.check("wall", wall), second_stand.check("C", marker_c)]
+  _ = survey.apply_all(round + [second_stand.point("wall", stair)] + round)
+  expect is_at(survey.position_of("wall"), stair) and is_at(survey.marker_position("wall"), wall)
+}
+
+test "a marker whose point isn't confirmed fails any check that it's in" {
+  var survey = with_wall_awaiting()
+  expect survey.apply_all([:promote("wall"), first_stand.check("wall", wall)])
+    is Report { finding: some(:unconfirmed_marker), rejected: 1, .. }
+}

@@ -18,6 +18,7 @@ pub data Sighting { name: Name, reading: Reading, note: Note = "" }
 
 pub type Event =
   | marker(Marker)   // A known marker is entered.
+  | correct(Marker)  // A marker's coordinates were wrong all along.
   | promote(Name)    // A confirmed point becomes a marker, for the setups after it.
   | check(Sighting)  // A marker is sighted.
   | point(Sighting)  // A point is measured.

@@ -52,6 +52,7 @@ data Round { sightings: List<MarkerSighting> = [], has_solved_setup: Bool = fals
 
 pub type Survey {
   pub readonly tolerance: Tolerance,
+  pub readonly corrections: Map<Text, Position>,
   pub readonly event_count: Size = 0,
   pub readonly markers: Map<Text, Position?> = Map(),  // none if it's a point that isn't confirmed
   pub readonly setups: List<Setup> = [],
@@ -61,7 +62,10 @@ pub type Survey {
   round: Round = Round {},
 }
 
-pub fn Survey.new(tolerance: Tolerance) -> Survey { Survey { tolerance } }
+// A Survey's corrections are fixed from the start. To take in another, a Job makes a new Survey.
+pub fn Survey.new(tolerance: Tolerance, take corrections: Map<Text, Position> = Map()) -> Survey {
+  Survey { tolerance, corrections }
+}
 
 pub fn Survey.apply(edit self, event: Event) -> Report {
   @event_count += 1
@@ -70,6 +74,7 @@ pub fn Survey.apply(edit self, event: Event) -> Report {
       @place_marker(marker.name, marker.position())
       Report {}
     }
+    :correct(_) => Report {}
     :promote(name) => {
       @place_marker(name, @position_of(name))
       Report {}
@@ -97,7 +102,7 @@ pub fn Survey.marker_position(self, name: Str) -> Position? { try @markers.get(n
 
 // A marker that has a position keeps it, since setups may have been solved from it.
 fn Survey.place_marker(edit self, name: Str, position: Position?) {
-  if @marker_position(name) is none { @markers[name] = position }
+  if @marker_position(name) is none { @markers[name] = @corrections.get(name) else position }
 }
 
 fn Survey.measure_point(edit self, sighting: Sighting) {

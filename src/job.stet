@@ -1,0 +1,91 @@
+// A job's events, with the survey that follows from them.
+//
+// Coordinates are never patched. A correction is one more event, and the whole survey is then
+// worked out afresh, as if the marker had been right all along. So it can't reach only some of
+// them.
+import ./events { Event }
+import ./geometry { Metres, Position, Tolerance }
+import ./survey { Report, Survey }
+
+pub type Job { pub readonly events: List<Event>, pub readonly survey: Survey }
+
+pub fn Job.new(tolerance: Tolerance, take events: List<Event>) -> Job {
+  survey = replay(tolerance, events)
+  Job { events, survey }
+}
+
+fn latest_corrections(events: [Event]) -> Map<Text, Position> {
+  var corrections = Map<Text, Position>()
+  for event in events {
+    if event is :correct(marker) { corrections[marker.name] = marker.position() }
+  }
+
+  corrections
+}
+
+fn replay(tolerance: Tolerance, events: [Event]) -> Survey {
+  var survey = Survey.new(tolerance, latest_corrections(events))
+  for event in events { _ = survey.apply(event) }
+  survey
+}
+
+// How a correction changed the survey.
+pub data Recalculation {
+  setups: Size,     // that are new, or have a new pose
+  moved: Size = 0,  // points that are still confirmed, in a new place
+  largest_move: Metres = 0,
+  confirmed: Size = 0,  // points that weren't confirmed before
+  withdrawn: Size = 0,  // points that are no longer confirmed
+}
+
+pub type Outcome = applied(Report) | recalculated(Recalculation)
+
+pub fn Job.add(edit self, event: Event) -> Outcome {
+  @events.push(event)
+  if event is not :correct(_) { return :applied(@survey.apply(event)) }
+  corrected = replay(@survey.tolerance, @events)
+  recalculation = compare(@survey, corrected)
+  @survey = corrected
+  :recalculated(recalculation)
+}
+
+fn compare(was: Survey, now: Survey) -> Recalculation {
+  var changes = Recalculation {
+    setups: now.setups.count(setup => was.setups.get(setup.number - 1)?.pose != setup.pose),
+  }
+
+  for name in was.awaiting.keys() + was.settled.keys() {
+    match (was.position_of(name), now.position_of(name)) {
+      (none, none) => {}
+      (none, some(_)) => changes.confirmed += 1
+      (some(_), none) => changes.withdrawn += 1
+      (some(from), some(to)) => if from != to {
+        changes.moved += 1
+        changes.largest_move = max(changes.largest_move, geometry.distance(from, to))
+      }
+    }
+  }
+
+  changes
+}
+
+pub table Refusal | text: Str {
+  marker_exists   | "there's already a marker of that name, so use `correct` to change it"
+  no_such_marker  | "there's no marker of that name"
+  not_confirmed   | "only a confirmed point can become a marker"
+}
+
+// Says why an event makes no sense, if it doesn't. A sighting is never refused.
+pub fn Job.refusal(self, event: Event) -> Refusal? {
+  claim if event is :check(_) | :point(_) { result is none }
+
+  match event {
+    :marker(marker) => if @survey.markers.has(marker.name) { :marker_exists } else { none }
+    :correct(marker) => if @survey.markers.has(marker.name) { none } else { :no_such_marker }
+    :promote(name) => {
+      if @survey.marker_position(name) is not none { return :marker_exists }
+      if @survey.position_of(name) is none { :not_confirmed } else { none }
+    }
+    :check(_) | :point(_) | :moved | :restart => none
+  }
+}

@@ -1,0 +1,89 @@
+import ./field {
+  at, first_stand, is_at, marker_a, marker_b, marker_c, marker_at, second_stand, stair, wall,
+}
+
+// The first setup rests on A and B, and measures the wall. The second rests on the wall and A, and
+// measures the stair, so it depends on B without ever sighting it.
+fn traverse(recorded_b: Position) -> List<Event> {
+  markers: List<Event> = [:marker(marker_at("A", marker_a)), :marker(marker_at("B", recorded_b))]
+  first_round = first_stand.check_a_and_b()
+  second_round = [second_stand.check("wall", wall), second_stand.check("A", marker_a)]
+  markers
+    + first_round
+    + [first_stand.point("wall", wall)]
+    + first_round
+    + [Event.promote("wall"), :moved]
+    + second_round
+    + [second_stand.point("stair", stair)]
+    + second_round
+}
+
+fn Job.correct(edit self, name: Str, position: Position) -> Recalculation {
+  :recalculated(changes) = @add(:correct(marker_at(name, position))) else panic("it's a correction")
+  changes
+}
+
+test "a correction reaches a setup that depends on the marker through another setup" {
+  // An error across the line from A to B turns the whole map, and no check can see it.
+  var job = Job.new(0.02, traverse(at(1060, 2000.5, 3403)))
+  expect job.survey.position_of("stair") is some(found) and not is_at(found, stair)
+
+  expect job.correct("B", marker_b) is Recalculation { setups: 2, moved: 2, withdrawn: 0, .. }
+  expect is_at(job.survey.position_of("wall"), wall)
+  expect is_at(job.survey.position_of("stair"), stair)
+}
+
+test "a correction judges the checks again, and so withdraws or confirms points" {
+  var job = Job.new(0.02, traverse(marker_b))
+  expect job.correct("B", at(1061, 2000, 3403)) == Recalculation { setups: 0, withdrawn: 2 }
+  expect job.survey.marker_position("wall") is none
+
+  expect job.correct("B", marker_b) == Recalculation { setups: 2, confirmed: 2 }
+  expect is_at(job.survey.position_of("stair"), stair)
+}
+
+test "correcting a marker that nothing rests on changes nothing" {
+  var job = Job.new(0.02, traverse(marker_b) + [:marker(marker_at("C", marker_c))])
+  expect job.correct("C", at(0, 0, 0)) == Recalculation { setups: 0 }
+}
+
+test "a promoted marker that's corrected no longer depends on its point" {
+  var job = Job.new(0.02, traverse(at(1061, 2000, 3403)))
+  _ = job.correct("wall", wall)
+  expect job.survey.position_of("wall") is none and is_at(job.survey.position_of("stair"), stair)
+}
+
+type Millimetres = Int where -80 <= it <= 80
+
+fn near_b(east: Millimetres, north: Millimetres) -> Position {
+  at(marker_b.east + Metres.units(10 * east), marker_b.north + Metres.units(10 * north), 3403)
+}
+
+test "whenever a correction comes, it's as if the marker had been right all along" (
+  wrong: (Millimetres, Millimetres),
+  right: (Millimetres, Millimetres),
+  when: u8,
+) {
+  events = traverse(near_b(wrong.0, wrong.1))
+  var job = Job.new(0.02, [])
+  for index, event in events {
+    _ = job.add(event)
+    if index == 1 + Int(when) % (events.size - 1) { _ = job.correct("B", near_b(right.0, right.1)) }
+  }
+
+  expect job == Job.new(0.02, job.events)
+  all_along = Job.new(0.02, traverse(near_b(right.0, right.1))).survey
+  expect job.survey.setups == all_along.setups
+  for name in ["wall", "stair"] {
+    expect job.survey.position_of(name) == all_along.position_of(name)
+  }
+}
+
+test "events that make no sense are refused" {
+  job = Job.new(0.02, traverse(marker_b))
+  expect job.refusal(:marker(marker_at("A", marker_c))) == :marker_exists
+  expect job.refusal(:correct(marker_at("C", marker_c))) == :no_such_marker
+  expect job.refusal(:promote("wall")) == :marker_exists
+  expect job.refusal(:promote("ridge")) == :not_confirmed
+  expect job.refusal(:promote("stair")) is none
+}

@@ -1,5 +1,6 @@
 // The things that happen in a survey. They're all that is saved: every coordinate is worked out
 // from them, in order.
+import json { Json }
 import ./geometry { Coordinate, Position, Reading }
 
 pub type Name = Text where is_name(it)
@@ -24,6 +25,8 @@ pub type Event =
   | point(Sighting)  // A point is measured.
   | moved            // The operator has moved the tripod.
   | restart          // The recorder starts, perhaps after a power cut.
+
+pub Event is Json
 
 pub fn Marker.position(self) -> Position {
   Position { east: @east, north: @north, height: @height }

@@ -1,0 +1,101 @@
+// The journal's format. Each line is a CRC-32 in hex, a space and some JSON. The first line is the
+// header, and the others are events, numbered from 1.
+//
+// A power cut can leave part of a line at the end. It's never removed, but is closed off so that it
+// can't be read as a record. The numbers tell such a line from a record that has been damaged
+// since.
+import crc
+import json { Json }
+import ./events { Event }
+import ./geometry { Tolerance }
+
+data Header { tolerance: Tolerance }
+Header is Json { is_saved = true }
+
+pub data Record { number: Size, time: Moment, event: Event }
+pub Record is Json { is_saved = true }
+
+// This ends a torn line. The mark spoils the checksum of one that only lacks its newline, which was
+// never acknowledged and has already been passed over.
+pub const torn_line_ending = "!\n"
+
+pub fn header_line(tolerance: Tolerance) -> Text {
+  with_checksum(json.encode(Header { tolerance }))
+}
+
+pub fn record_line(record: Record) -> Text { with_checksum(json.encode(record)) }
+
+fn checksum(body: [u8]) -> Text { Int(crc.crc32(0, body)).hex(8) }
+
+fn with_checksum(body: Str) -> Text { "{checksum(body)} {body}\n" }
+
+fn checked_body(line: [u8]) -> [u8]? {
+  (sum, some(body)) = line.cut(' ') else return none
+  if sum == checksum(body).bytes { body } else { none }
+}
+
+pub type Damage = no_header | unknown_record(line: Size) | missing_record(number: Size, line: Size)
+
+pub Damage is Shown {
+  fn text(self) -> LogLine {
+    match self {
+      :no_header => "the journal doesn't begin with a header"
+      :unknown_record(line) => "line {line} of the journal isn't one that this version can read"
+      :missing_record(number, line) =>
+        "record {number} of the journal is damaged or missing, before line {line}"
+    }
+  }
+}
+
+// How far a journal has been read. `end` is where its last whole line ends.
+pub type Cursor {
+  pub readonly tolerance: Tolerance,
+  pub readonly end: Size,
+  pub readonly record_count: Size = 0,
+  line_count: Size = 1,
+  skipped_lines: List<Size> = [],
+  has_torn_end: Bool = false,
+}
+
+// Reads the header at the start of a journal.
+pub fn Cursor.new(contents: [u8]) -> Cursor fails Damage {
+  line_end = contents.find('\n') else fail Damage.no_header
+  body = checked_body(contents[..line_end]) else fail Damage.no_header
+  header = json.decode_saved<Header>(body) catch _ { fail Damage.unknown_record(1) }
+  Cursor { tolerance: header.tolerance, end: line_end + 1 }
+}
+
+// Returns the events in `rest`, which is all of the journal from `end` on.
+pub fn Cursor.read_on(edit self, rest: [u8]) -> List<Event> fails Damage {
+  var events = List<Event>(), unread = rest
+  while unread.cut('\n') is (line, some(following)) {
+    if @read_line(line) is some(event) { events.push(event) }
+    @end += line.size + 1
+    unread = following
+  }
+
+  @has_torn_end = not unread.is_empty()
+  events
+}
+
+fn Cursor.read_line(edit self, line: [u8]) -> Event? fails Damage {
+  @line_count += 1
+  if checked_body(line) is some(body) {
+    record = json.decode_saved<Record>(body) catch _ { fail Damage.unknown_record(@line_count) }
+    expected = @record_count + 1
+    if record.number > expected { fail Damage.missing_record(expected, @line_count) }
+    if record.number == expected {
+      @record_count = expected
+      return record.event
+    }
+  }
+
+  // This is a torn line, or a stale copy of an earlier one that a power cut has left.
+  @skipped_lines.push(@line_count)
+  none
+}
+
+// Returns the numbers of the lines that were passed over, counting from 1.
+pub fn Cursor.unreadable_lines(self) -> List<Size> {
+  if @has_torn_end { @skipped_lines + [@line_count + 1] } else { @skipped_lines }
+}

@@ -1,0 +1,70 @@
+import ./events { Marker, Sighting }
+import ./field { first_stand, site_markers, wall }
+import ./geometry { Reading }
+
+fn line_of(number: Size, event: Event) -> Text {
+  record_line(Record { number, time: Moment.epoch(), event })
+}
+
+fn journal_of(events: [Event]) -> Text {
+  var journal = header_line(0.02)
+  for index, event in events { journal += line_of(index + 1, event) }
+  journal
+}
+
+// Returns the events, and the numbers of the lines that were passed over.
+fn read_all(contents: [u8]) -> (List<Event>, List<Size>) {
+  var cursor = Cursor.new(contents)
+  events = cursor.read_on(contents[cursor.end..])
+  (events, cursor.unreadable_lines())
+}
+
+test "every kind of event reads back exactly as it was saved" {
+  reading = Reading {
+    horizontal: "012:30:05.50",
+    zenith: "91.",
+    distance: 1.0001,
+    target_height: 0,
+  }
+
+  sighting = Sighting { name: "andén-1", reading, note: `muro "alto" \ 1,5 m` }
+  marker = Marker { name: "A", east: -1_000_000_000, north: 8_512_345.6789, height: 0 }
+  events: List<Event> = [
+    :marker(marker),
+    :correct(marker),
+    :promote("T1"),
+    :check(sighting),
+    :point(sighting),
+    :moved,
+    :restart,
+  ]
+
+  expect read_all(journal_of(events)) == (events, [])
+}
+
+test "a line that's torn anywhere is passed over, both before and after it's closed off" {
+  line = line_of(4, first_stand.point("wall", wall))
+  torn = journal_of(site_markers()) + line[..each(1..line.size)]
+  expect read_all(torn) == (site_markers(), [5])
+  expect read_all(torn + torn_line_ending + line_of(4, :restart))
+    == (site_markers() + [Event.restart], [5])
+}
+
+test "a stale copy of a record isn't taken twice" {
+  expect read_all(journal_of([:moved]) + line_of(1, :moved)) == ([Event.moved], [3])
+}
+
+test "damage to any byte before the last record is refused" {
+  var contents = journal_of(site_markers() + [Event.restart]).into_bytes()
+
+  // The newline before the last record counts as part of it.
+  contents[each(0..journal_of(site_markers()).size - 1)] ^= each(1, 0x20)
+  expect read_all(contents) fails
+}
+
+test "a missing record, a newer version's record and another kind of file are each named" {
+  expect read_all(journal_of([:moved]) + line_of(3, :moved)) fails Damage.missing_record(2, 3)
+  newer = with_checksum(`{"number":1,"time":"2027-01-09T00:00:00Z","event":"levelled"}`)
+  expect read_all(journal_of([]) + newer) fails Damage.unknown_record(2)
+  expect read_all(each("", "east,north\n")) fails Damage.no_header
+}

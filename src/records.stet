@@ -52,6 +52,7 @@ pub type Cursor {
   pub readonly tolerance: Tolerance,
   pub readonly end: Size,
   pub readonly record_count: Size = 0,
+  checksum: u32,  // of all that's before `end`
   line_count: Size = 1,
   skipped_lines: List<Size> = [],
   has_torn_end: Bool = false,
@@ -62,7 +63,8 @@ pub fn Cursor.new(contents: [u8]) -> Cursor fails Damage {
   line_end = contents.find('\n') else fail Damage.no_header
   body = checked_body(contents[..line_end]) else fail Damage.no_header
   header = json.decode_saved<Header>(body) catch _ { fail Damage.unknown_record(1) }
-  Cursor { tolerance: header.tolerance, end: line_end + 1 }
+  end = line_end + 1
+  Cursor { tolerance: header.tolerance, end, checksum: crc.crc32(0, contents[..end]) }
 }
 
 // Returns the events in `rest`, which is all of the journal from `end` on.
@@ -74,6 +76,7 @@ pub fn Cursor.read_on(edit self, rest: [u8]) -> List<Event> fails Damage {
     unread = following
   }
 
+  @checksum = crc.crc32(@checksum, rest[..rest.size - unread.size])
   @has_torn_end = not unread.is_empty()
   events
 }
@@ -93,6 +96,11 @@ fn Cursor.read_line(edit self, line: [u8]) -> Event? fails Damage {
   // This is a torn line, or a stale copy of an earlier one that a power cut has left.
   @skipped_lines.push(@line_count)
   none
+}
+
+// Returns true if a journal with these contents still begins with all that has been read.
+pub fn Cursor.is_in(self, contents: [u8]) -> Bool {
+  contents.size >= @end and crc.crc32(0, contents[..@end]) == @checksum
 }
 
 // Returns the numbers of the lines that were passed over, counting from 1.

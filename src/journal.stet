@@ -1,0 +1,78 @@
+// A job on disk: one file that only ever grows. Several runs may share it, taking turns by its
+// lock.
+import io
+import ./events { Event }
+import ./geometry { Tolerance }
+import ./job { Job, Outcome }
+import ./records { Cursor, Record }
+
+pub table JournalError | text: Str {
+  no_job               | "there's no job in that folder, so start one with `init`"
+  job_exists           | "there's already a job in that folder"
+  replaced             | "the journal was replaced or edited while it was in use"
+}
+
+pub type Journal {
+  path: Path,
+  pub readonly cursor: Cursor,
+  pub readonly job: Job,
+  bookmark: io.Bookmark? = none,
+}
+
+fn journal_path(folder: Path) -> Path { "{folder}/journal" }
+
+pub fn create(folder: Path, tolerance: Tolerance) {
+  io.make_folders(folder)
+  io.save_new(
+    journal_path(folder),
+    records.header_line(tolerance),
+  ) catch io.Error { reason: :exists, .. } {
+    fail JournalError.job_exists
+  }
+}
+
+// This only reads, so it works on a full or read-only disk.
+pub fn open(folder: Path) -> Journal {
+  path = journal_path(folder)
+  contents = read_between_turns(path) catch io.Error { reason: :missing, .. } {
+    fail JournalError.no_job
+  }
+
+  var cursor = Cursor.new(contents)
+  job = Job.new(cursor.tolerance, cursor.read_on(contents[cursor.end..]))
+  Journal { path, cursor, job }
+}
+
+// Without the lock, this could see a record that its writer then fails to save.
+fn read_between_turns(path: Path) -> List<u8> {
+  file = io.open(path)
+  file.lock(shared: true)
+  file.read_all()
+}
+
+// Saves the event so that it survives a power cut, and only then lets it change the job.
+pub fn Journal.record(edit self, event: Event) -> Outcome {
+  var log = io.open_appender(@path, @bookmark.take())
+  torn_end = @catch_up(log)
+  if @job.refusal(event) is some(refusal) { fail refusal }
+
+  line = records.record_line(Record { number: @cursor.record_count + 1, time: Clock.now(), event })
+  addition = if torn_end.is_empty() { line } else { records.torn_line_ending + line }
+  log.add(addition)
+  log.sync()
+  @bookmark = log.into_bookmark()
+
+  _ = @cursor.read_on(torn_end + addition.bytes)
+  @job.add(event)
+}
+
+// Takes in what other runs have added, and returns any torn line that's at the end.
+fn Journal.catch_up(edit self, log: io.Appender) -> List<u8> {
+  if log.change is :other and not @cursor.is_in(log.file.read_all()) { fail JournalError.replaced }
+
+  start = @cursor.end
+  var rest = List<u8>()
+  log.file.read_with(at: start, piece => rest.extend(piece))
+  for event in @cursor.read_on(rest) { _ = @job.add(event) }
+  rest.split_off(@cursor.end - start)
+}

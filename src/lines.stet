@@ -1,0 +1,76 @@
+// Reads the lines that an operator types, or that an instrument's adapter sends.
+import ./events { Event, Marker, Name, Note, Sighting }
+import ./geometry { Angle, Coordinate, Distance, Metres, Reading, TargetHeight }
+
+pub const help = """
+    marker NAME EAST NORTH HEIGHT     enter a known marker
+    check MARKER READING [NOTE]       sight a marker
+    point NAME READING [NOTE]         measure a point
+    moved                             say that you've moved the tripod
+    promote POINT                     make a confirmed point a marker
+    correct MARKER EAST NORTH HEIGHT  put a marker's coordinates right
+    A READING is HORIZONTAL ZENITH DISTANCE TARGET_HEIGHT, in degrees and metres.
+    """
+
+pub table Mistake   | text: Str {
+  not_utf8          | "the line isn't UTF-8"
+  cut_off           | "the input ended in the middle of the line"
+  unknown_form      | "that isn't one of the forms that `help` lists"
+  bad_name          | "a name can't have control characters"
+  bad_note          | "a note can't have control characters"
+  bad_coordinate    | "a coordinate is up to a billion metres either way, with at most 4 decimals"
+  bad_angle         | "an angle is from 0 to 360 degrees, written as 12.5125 or 12:30:45"
+  bad_distance      | "a distance is over 0 and up to 100,000 metres, with at most 4 decimals"
+  bad_target_height | "a target's height is up to 100 metres either way, with at most 4 decimals"
+}
+
+pub type Request = nothing | help | record(Event)
+
+pub fn parse(line: [u8]) -> Request fails Mistake {
+  text = line.utf8() else fail Mistake.not_utf8
+  if text.is_blank() or text.trim_start().starts_with("#") { return :nothing }
+
+  words = text.words().list()
+  match words {
+    ["help"] => :help
+    ["marker", name, east, north, height] =>
+      :record(:marker(parse_marker(name, east, north, height)))
+    ["correct", name, east, north, height] =>
+      :record(:correct(parse_marker(name, east, north, height)))
+    ["promote", name] => :record(:promote(parse_name(name)))
+    ["check", ..] => :record(:check(parse_sighting(words[1..])))
+    ["point", ..] => :record(:point(parse_sighting(words[1..])))
+    ["moved"] => :record(:moved)
+    else => fail Mistake.unknown_form
+  }
+}
+
+fn parse_name(word: Str) -> Name { Name.of(word) else fail Mistake.bad_name }
+
+fn parse_marker(name: Str, east: Str, north: Str, height: Str) -> Marker {
+  Marker {
+    name: parse_name(name),
+    east: parse_coordinate(east) else fail Mistake.bad_coordinate,
+    north: parse_coordinate(north) else fail Mistake.bad_coordinate,
+    height: parse_coordinate(height) else fail Mistake.bad_coordinate,
+  }
+}
+
+fn parse_sighting(words: [Str]) -> Sighting {
+  [name, horizontal, zenith, distance, target_height, ..] = words else fail Mistake.unknown_form
+  reading = Reading {
+    horizontal: Angle.of(horizontal) else fail Mistake.bad_angle,
+    zenith: Angle.of(zenith) else fail Mistake.bad_angle,
+    distance: parse_distance(distance) else fail Mistake.bad_distance,
+    target_height: parse_target_height(target_height) else fail Mistake.bad_target_height,
+  }
+
+  note = Note.of(words[5..].join(" ")) else fail Mistake.bad_note
+  Sighting { name: parse_name(name), reading, note }
+}
+
+fn parse_coordinate(word: Str) -> Coordinate? { Coordinate.of(try Metres.read(word)) }
+
+fn parse_distance(word: Str) -> Distance? { Distance.of(try Metres.read(word)) }
+
+fn parse_target_height(word: Str) -> TargetHeight? { TargetHeight.of(try Metres.read(word)) }

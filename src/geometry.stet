@@ -100,6 +100,9 @@ pub fn Pose.locate(self, reading: Reading) -> Position {
   @station.vector().plus(reading.offset(@orientation)).position()
 }
 
+// Returns the bearing of the instrument's zero, in degrees from 0 to 360.
+pub fn Pose.zero_bearing(self) -> F64 { @orientation.to_degrees().floor_mod(360.0) }
+
 // Returns the pose that puts the targets nearest to their known positions, by least squares.
 pub fn resect(references: [Reference]) -> Pose {
   require references.size >= 2

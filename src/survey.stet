@@ -43,9 +43,13 @@ pub type Finding =
   | new_setup(Setup, previous: Setup?)
   | refined_setup(Setup)
 
-// What an event did: how many waiting points it confirmed, and how many it sent to be measured
-// again.
-pub data Report { finding: Finding? = none, confirmed: Size = 0, rejected: Size = 0 }
+// What an event did.
+pub data Report {
+  finding: Finding? = none,
+  confirmed: Size = 0,       // points that were waiting
+  rejected: Size = 0,        // points that were waiting, and now have to be measured again
+  superseded: Size? = none,  // the record of an earlier measurement of the same point
+}
 
 // The marker sightings since the last point, move or restart, with only the latest of each marker.
 data Round { sightings: List<MarkerSighting> = [], has_solved_setup: Bool = false }
@@ -81,8 +85,9 @@ pub fn Survey.apply(edit self, event: Event) -> Report {
     }
     :check(sighting) => @sight_marker(sighting)
     :point(sighting) => {
+      superseded = (@awaiting.get(sighting.name) else @settled.get(sighting.name)?.shot)?.record
       @measure_point(sighting)
-      Report {}
+      Report { superseded }
     }
     :moved => {
       rejected = @reject_awaiting(:tripod_moved)

@@ -27,7 +27,7 @@ test "a point waits until both markers of the next check are sighted" {
   expect survey.awaiting.has("wall") and survey.position_of("wall") is none
 
   expect survey.apply(first_stand.check("A", marker_a))
-    is Report { finding: some(:same_setup(_)), confirmed: 1, rejected: 0 }
+    is Report { finding: some(:same_setup(_)), confirmed: 1, rejected: 0, .. }
   expect is_at(survey.position_of("wall"), wall) and survey.awaiting.is_empty()
 }
 
@@ -100,7 +100,7 @@ test "the latest measurement of a point is the one that counts" {
 test "after a restart, markers that are in place continue the setup and confirm its points" {
   var survey = with_wall_awaiting()
   expect survey.apply_all([:restart, :restart] + first_stand.check_a_and_b())
-    is Report { finding: some(:same_setup(_)), confirmed: 1, rejected: 0 }
+    is Report { finding: some(:same_setup(_)), confirmed: 1, rejected: 0, .. }
   expect is_at(survey.position_of("wall"), wall)
 }
 

@@ -1,0 +1,113 @@
+// What the operator is told.
+import ./events { Event }
+import ./geometry { Metres, Position }
+import ./job { Outcome, Recalculation }
+import ./survey { Finding, Report, Setup, Survey }
+
+// Says in one line what an event did. `survey` is as the event left it.
+pub fn reply(event: Event, outcome: Outcome, survey: Survey) -> Text {
+  report = match outcome {
+    :applied(applied) => applied
+    :recalculated(changes) => return describe_recalculation(changes)
+  }
+
+  sentences: List<Text> = match event {
+    :marker(marker) | :correct(marker) => ["{marker.name} is a marker."]
+    :promote(name) => ["{name} is a marker."]
+    :check(sighting) => {
+      finding = report.finding else panic("a marker's sighting has a finding")
+      describe_finding(sighting.name, finding, tally(report))
+    }
+    :point(sighting) => describe_point(sighting.name, report, survey)
+    :moved => tally(report) + [next_step(survey)]
+    :restart => awaiting(survey) + [next_step(survey)]
+  }
+
+  sentences.join(" ")
+}
+
+pub fn next_step(survey: Survey) -> Text {
+  if survey.markers.size < 2 { return "Enter at least two known markers, or `help`." }
+  match survey.standing {
+    :unknown => "Sight two markers to solve a setup."
+    :in_doubt(setup) => "Setup {setup.number} failed a check, so sight two markers."
+    :restarted(before) =>
+      "Sight two markers to show whether the instrument is still on setup {before.setup.number}."
+    :checked(before) => "Setup {before.setup.number} is ready for points."
+  }
+}
+
+// Returns a sentence about the points that are waiting, if there are any.
+pub fn awaiting(survey: Survey) -> List<Text> {
+  if survey.awaiting.is_empty() { [] } else { ["{points(survey.awaiting.size)} awaiting a check."] }
+}
+
+fn tally(report: Report) -> List<Text> {
+  var sentences = List<Text>()
+  if report.confirmed > 0 { sentences.push("{points(report.confirmed)} confirmed.") }
+  if report.rejected > 0 {
+    sentences.push("{points(report.rejected)} to measure again.")
+  }
+
+  sentences
+}
+
+fn describe_point(name: Str, report: Report, survey: Survey) -> List<Text> {
+  var sentences = List<Text>()
+  if report.superseded is some(record) { sentences.push("This supersedes record {record}.") }
+  if survey.awaiting.has(name) { return [Text("{name} is awaiting a check.")] + sentences }
+  [Text("{name} has no check before it, so measure it again.")] + sentences + [next_step(survey)]
+}
+
+// Says what was found, then what became of the waiting points, and then what to do.
+fn describe_finding(name: Str, finding: Finding, tally_of_points: [Text]) -> List<Text> {
+  (found, advice): (Text, Text) = match finding {
+    :unknown_marker => ("There's no marker {name}, so this isn't used.", "Sight a known one.")
+    :unconfirmed_marker =>
+      ("{name} is a point that's no longer confirmed.", "Sight two other markers.")
+    :too_few_markers => ("{name} is sighted.", "Sight another marker, well apart from it.")
+    :fits(setup, miss) => ("{name} fits setup {setup}, off by {length(miss)}.", "Sight another.")
+    :misses(setup, miss) =>
+      ("{name} doesn't fit setup {setup}, off by {length(miss)}.", "Sight another.")
+    :markers_disagree(worst, miss) => (
+      "The markers disagree: {worst} is off by {length(miss)}.",
+      "Sight them again, correct one, or start afresh with `moved`.",
+    )
+    :same_setup(setup) => ("The instrument hasn't moved.", "Setup {setup.number} continues.")
+    :new_setup(setup, none) => ("Solved {describe_setup(setup)}.", "Measure points.")
+    :new_setup(setup, some(previous)) => (
+      "The instrument has moved {describe_move(previous, setup)}. Solved {describe_setup(setup)}.",
+      "Measure points.",
+    )
+    :refined_setup(setup) => ("Refined {describe_setup(setup)}.", "Measure points.")
+  }
+
+  [found] + tally_of_points + [advice]
+}
+
+fn describe_setup(setup: Setup) -> Text { "setup {setup.number} at {place(setup.pose.station)}" }
+
+fn describe_move(from: Setup, to: Setup) -> Text {
+  turn = (to.pose.zero_bearing() - from.pose.zero_bearing()).abs()
+  shift = geometry.distance(from.pose.station, to.pose.station)
+  "{length(shift)} and turned {min(turn, 360.0 - turn).to_fixed(3)} degrees"
+}
+
+fn describe_recalculation(changes: Recalculation) -> Text {
+  var text = "Recalculated {changes.setups.with_noun("setup", "setups")}."
+  if changes.moved > 0 {
+    text += " {points(changes.moved)} moved, by up to {length(changes.largest_move)}."
+  }
+
+  if changes.confirmed > 0 { text += " {points(changes.confirmed)} newly confirmed." }
+  if changes.withdrawn > 0 { text += " {points(changes.withdrawn)} no longer confirmed." }
+  text
+}
+
+fn points(count: Size) -> Text { count.with_noun("point", "points") }
+
+fn place(position: Position) -> Text { "E {position.east} N {position.north} H {position.height}" }
+
+fn length(metres: Metres) -> Text {
+  if metres < 1 { "{(F64(metres) * 1000.0).to_fixed(1)} mm" } else { "{metres} m" }
+}

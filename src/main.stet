@@ -2,9 +2,11 @@
 import cli
 import io
 import system
-import ./geometry { Tolerance }
+import ./events { Marker, Name }
+import ./geometry { Coordinate, Tolerance }
 import ./job { Refusal }
 import ./journal { Journal, JournalError }
+import ./messages
 import ./recorder
 import ./records { Damage }
 
@@ -17,6 +19,9 @@ data Options {
 type Command =
   | init(Init)  // start a job
   | record      // read sightings from standard input
+  // put a marker right
+  | correct(marker: Name, east: Coordinate, north: Coordinate, height: Coordinate)
+  | status  // say where the job stands
 
 data Init {
   tolerance: Tolerance = 0.02,  // how closely checks have to agree
@@ -53,6 +58,11 @@ fn run(options: Options) -> u8 {
   match options.command {
     :init(init) => journal.create(folder, init.tolerance)
     :record => return record(folder)
+    :correct(name, east, north, height) => {
+      var opened = open_job(folder)
+      recorder.record_and_reply(edit opened, :correct(Marker { name, east, north, height }))
+    }
+    :status => io.write_stdout(messages.status(open_job(folder).job.survey))
   }
 
   0

@@ -1,5 +1,7 @@
 // These tests run the real main on a simulated machine.
-import server/scenarios { CommandResult, becomes_true, run_command, start_command }
+import server/scenarios {
+  CommandResult, becomes_true, check_all_or_nothing, check_concurrent, run_command, start_command,
+}
 
 // The readings are simple enough to follow by hand. The instrument stands level with the prisms at
 // E 100 N 200, with A 30 m to the north and B 40 m to the east, and its zero faces north.
@@ -95,5 +97,87 @@ test "the exit codes" with scenarios {
       exit_code: 3,
       stderr: "survey: record 2 of the journal is damaged or missing, before line 4\n",
     }
+  })
+}
+
+test "a correction from another terminal reaches a recorder that's running" with scenarios {
+  with_job(() => {
+    session = start_command("site record")
+    session.type_text(check_a_and_b)
+    expect becomes_true(1s, () => session.stdout().contains("1 point confirmed"))
+    expect run_command("site correct B 140 200 50.01").stdout
+      == "saved 10: Recalculated 1 setup. 1 point moved, by up to 5.0 mm.\n"
+
+    session.type_text(wall + "check B 90 90 40 1.5\n")
+    expect becomes_true(1s, () => session.stdout().contains("12: B fits setup 1, off by 5.0 mm."))
+    session.close_input()
+    expect session.wait_for_exit(1s) == 0
+    expect run_command("site status").stdout == """
+      Tolerance: 20.0 mm
+      Marker A: E 100.0000 N 230.0000 H 50.0000
+      Marker B: E 140.0000 N 200.0000 H 50.0100
+      Setup 1: E 100.0000 N 200.0000 H 51.5050, from A B
+      Points: 0 confirmed, 1 awaiting a check, 0 to measure again
+
+      """
+  })
+}
+
+test "only a marker that exists can be corrected" with scenarios {
+  with_job(() => {
+    expect run_command("site correct C -1 -2 -3")
+      == CommandResult { exit_code: 1, stderr: "survey: there's no marker of that name\n" }
+  })
+}
+
+// The wall is confirmed from the first setup and promoted. A second setup, which stands at
+// E 100 N 210, is solved from it and A, and confirms the stair.
+fn with_traverse(scene: fn()) {
+  round = "check A 0 90 20 1.5\ncheck wall 180 90 20 1.5\n"
+  with_job(() => {
+    second_setup = "promote wall\nmoved\n{round}point stair 270 90 5 1.5\n{round}"
+    expect record_lines(check_a_and_b + second_setup).exit_code == 0
+    scene()
+  })
+}
+
+test "whatever fails, a correction reaches both setups or neither" with scenarios {
+  with_traverse(() => {
+    check_all_or_nothing("site correct B 140 200 50.02", reads: ["site status"], ignored_files: [
+      "site/journal",
+    ])
+  })
+}
+
+table Concurrent | arguments: Str {
+  correct_a      | "site correct A 100 230 50.01"
+  correct_b      | "site correct B 140 200 50.02"
+  record         | "site record"
+  status         | "site status"
+}
+
+test "two commands at once act as if one ran after the other" with scenarios {
+  first = each(Concurrent.all)
+  second = each(Concurrent.all)
+  with_traverse(() => {
+    check_concurrent(first.arguments, second.arguments, reads: ["site status"], busy: [
+      "another recorder",
+    ])
+  })
+}
+
+test "whatever fails, a sighting that was acknowledged is kept, and the job can go on"
+    with scenarios {
+  with_job(() => {
+    before = scenarios.read_file_bytes("site/journal") else panic("there's a journal")
+    replies = simulate(() => record_lines(check_a_and_b + "point stair 270 90 5 1.5\n")).stdout
+    expect record_lines(check_a_and_b).exit_code == 0
+    scenarios.power_loss()
+
+    expect scenarios.read_file_bytes("site/journal") is some(after) and after.starts_with(before)
+    survey = run_command("site status").stdout
+    has_stair = survey.contains("2 confirmed, 0 awaiting a check, 0 to measure again")
+    expect has_stair or survey.contains("1 confirmed, 0 awaiting a check, 0 to measure again")
+    if replies.contains("stair is awaiting a check") { expect has_stair }
   })
 }

@@ -26,7 +26,22 @@ pub fn reply(event: Event, outcome: Outcome, survey: Survey) -> Text {
   sentences.join(" ")
 }
 
-pub fn next_step(survey: Survey) -> Text {
+pub fn status(survey: Survey) -> Text {
+  var text = "Tolerance: {length(survey.tolerance)}\n"
+  for name, position in survey.markers {
+    text += "Marker {name}: {position.map(known => place(known)) else "no longer confirmed"}\n"
+  }
+
+  for setup in survey.setups {
+    text += "Setup {setup.number}: {place(setup.pose.station)}, from {setup.markers.join(" ")}\n"
+  }
+
+  confirmed = survey.settled.count((_, point) => point.fate is :confirmed(_))
+  text += "Points: {confirmed} confirmed, {survey.awaiting.size} awaiting a check, "
+  text + "{survey.settled.size - confirmed} to measure again\n"
+}
+
+fn next_step(survey: Survey) -> Text {
   if survey.markers.size < 2 { return "Enter at least two known markers, or `help`." }
   match survey.standing {
     :unknown => "Sight two markers to solve a setup."

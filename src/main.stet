@@ -1,8 +1,10 @@
 // The command line, and the exit codes.
 import cli
+import error
 import io
 import system
 import ./events { Marker, Name }
+import ./export
 import ./geometry { Coordinate, Tolerance }
 import ./job { Refusal }
 import ./journal { Journal, JournalError }
@@ -17,11 +19,16 @@ data Options {
 }
 
 type Command =
-  | init(Init)  // start a job
-  | record      // read sightings from standard input
-  // put a marker right
+  // start a job
+  | init(Init)
+  // read sightings from standard input
+  | record
+  // put a marker's coordinates right
   | correct(marker: Name, east: Coordinate, north: Coordinate, height: Coordinate)
-  | status  // say where the job stands
+  // say where the job stands
+  | status
+  // write the lists of points to a new folder
+  | export(folder: cli.File)
 
 data Init {
   tolerance: Tolerance = 0.02,  // how closely checks have to agree
@@ -53,6 +60,20 @@ fn record(folder: Path) -> u8 {
   if recorder.run(edit opened) == 0 { 0 } else { refused }
 }
 
+fn export_lists(folder: Path, destination: Path) -> u8 {
+  opened = open_job(folder)
+  lists = export.save(opened.job.survey, destination) catch error.Error(e) {
+    if e.code is "exists" | "busy" {
+      return report(refused, "an export needs a folder that's new")
+    }
+
+    return report(storage_failed, e.operator_message())
+  }
+
+  io.write_stdout("{lists.confirmed.size} confirmed, {lists.remeasure.size} to measure again\n")
+  0
+}
+
 fn run(options: Options) -> u8 {
   folder = options.job.path()
   match options.command {
@@ -63,6 +84,7 @@ fn run(options: Options) -> u8 {
       recorder.record_and_reply(edit opened, :correct(Marker { name, east, north, height }))
     }
     :status => io.write_stdout(messages.status(open_job(folder).job.survey))
+    :export(destination) => return export_lists(folder, destination.path())
   }
 
   0

@@ -154,15 +154,15 @@ table Concurrent | arguments: Str {
   correct_b      | "site correct B 140 200 50.02"
   record         | "site record"
   status         | "site status"
+  export         | "site export out"
 }
 
 test "two commands at once act as if one ran after the other" with scenarios {
   first = each(Concurrent.all)
   second = each(Concurrent.all)
+  busy: List<Text> = ["another recorder"]
   with_traverse(() => {
-    check_concurrent(first.arguments, second.arguments, reads: ["site status"], busy: [
-      "another recorder",
-    ])
+    check_concurrent(first.arguments, second.arguments, reads: ["site status"], busy: busy)
   })
 }
 
@@ -180,4 +180,48 @@ test "whatever fails, a sighting that was acknowledged is kept, and the job can 
     expect has_stair or survey.contains("1 confirmed, 0 awaiting a check, 0 to measure again")
     if replies.contains("stair is awaiting a check") { expect has_stair }
   })
+}
+
+test "an export has each point in one list, and follows a correction" with scenarios {
+  with_traverse(() => {
+    round = "check A 0 90 20 1.5\ncheck wall 180 90 20 1.5\n"
+    _ = record_lines("point early 0 90 1 0 =1+1\n{round}point late 0 90 2 0 by the door, left\n")
+    expect run_command("site correct B 140 200 50.02").exit_code == 0
+    expect run_command("site export out").stdout == "2 confirmed, 2 to measure again\n"
+    expect scenarios.read_file("out/confirmed.csv") == """
+      point,east,north,height,note,setup,record
+      wall,100.0000,190.0000,50.0100,top course,1,6
+      stair,95.0000,210.0000,50.0050,,2,14
+
+      """
+    expect scenarios.read_file("out/remeasure.csv") == """
+      point,reason,note,record
+      "early","no check before it","'=1+1","18"
+      late,no check after it yet,"by the door, left",21
+
+      """
+    expect scenarios.read_file("out/setups.csv") == """
+      setup,east,north,height,zero_bearing,markers
+      1,100.0000,200.0000,51.5100,0.00000,A B
+      2,100.0000,210.0000,51.5050,0.00000,A wall
+
+      """
+  })
+}
+
+test "an export replaces nothing" with scenarios {
+  with_job(() => {
+    expect run_command("site export {each("site", "site/journal")}")
+      == CommandResult { exit_code: 1, stderr: "survey: an export needs a folder that's new\n" }
+  })
+}
+
+test "whatever fails, an export is whole or isn't there" with scenarios {
+  with_traverse(() => check_all_or_nothing("site export out"))
+}
+
+test "whatever fails, a new job is whole or isn't there" with scenarios {
+  scenarios.run(main, autostart: false, () => check_all_or_nothing("site init", reads: [
+    "site status",
+  ]))
 }

@@ -1,0 +1,83 @@
+// The lists that leave the recorder, as CSV. They're saved together, so they always match.
+import csv
+import file_trees
+import system
+import ./geometry { Position }
+import ./survey { Doubt, Shot, Survey }
+
+data MapPoint { name: Text, position: Position, setup: Size, shot: Shot }
+
+// `doubt` is none if the point is still awaiting a check.
+data Errand { name: Text, doubt: Doubt?, shot: Shot }
+
+pub data Lists { confirmed: List<MapPoint> = [], remeasure: List<Errand> = [] }
+
+// Puts each point in one list, in the order that they were measured.
+pub fn lists(survey: Survey) -> Lists {
+  var confirmed = List<MapPoint>(), remeasure = List<Errand>()
+  for name, point in survey.settled {
+    match point.fate {
+      :confirmed(found) => confirmed.push(MapPoint {
+        name,
+        position: found.position,
+        setup: found.before.setup.number,
+        shot: point.shot,
+      })
+      :measure_again(doubt) => remeasure.push(Errand { name, doubt, shot: point.shot })
+    }
+  }
+
+  // Whoever packs up without another check has to measure these again too.
+  for name, shot in survey.awaiting { remeasure.push(Errand { name, doubt: none, shot }) }
+
+  confirmed.sort_by(point => point.shot.record)
+  remeasure.sort_by(errand => errand.shot.record)
+  Lists { confirmed, remeasure }
+}
+
+fn to_csv<T>(header: [Text], items: [T], cells: fn(T) -> List<Text>) -> Text {
+  var writer = csv.Writer.for_people(',', line_ending: :lf)
+  writer.write_row(header)
+  for item in items { writer.write_row(cells(item)) }
+  writer.take_text()
+}
+
+fn position_cells(position: Position) -> List<Text> {
+  ["{position.east}", "{position.north}", "{position.height}"]
+}
+
+fn confirmed_csv(points: [MapPoint]) -> Text {
+  to_csv(["point", "east", "north", "height", "note", "setup", "record"], points, point => {
+    [point.name]
+      + position_cells(point.position)
+      + [point.shot.note, "{point.setup}", "{point.shot.record}"]
+  })
+}
+
+fn remeasure_csv(errands: [Errand]) -> Text {
+  to_csv(["point", "reason", "note", "record"], errands, errand => {
+    reason = errand.doubt?.text else "no check after it yet"
+    [errand.name, reason, errand.shot.note, "{errand.shot.record}"]
+  })
+}
+
+fn setups_csv(survey: Survey) -> Text {
+  to_csv(["setup", "east", "north", "height", "zero_bearing", "markers"], survey.setups, setup => {
+    [Text("{setup.number}")]
+      + position_cells(setup.pose.station)
+      + [setup.pose.zero_bearing().to_fixed(5), setup.markers.join(" ")]
+  })
+}
+
+// Makes a new folder, which appears whole or not at all. Returns the lists that are in it.
+pub fn save(survey: Survey, folder: Path) -> Lists {
+  sorted = lists(survey)
+  options = system.TreeOptions { max_total_bytes: Size.largest(), mode: 0o666 }
+  file_trees.save_tree_with(folder, options, (edit tree) => {
+    tree.add_file("confirmed.csv", add => add(confirmed_csv(sorted.confirmed)))
+    tree.add_file("remeasure.csv", add => add(remeasure_csv(sorted.remeasure)))
+    tree.add_file("setups.csv", add => add(setups_csv(survey)))
+  })
+
+  sorted
+}

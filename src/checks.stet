@@ -5,7 +5,8 @@ import ./geometry { Metres, Pose, Position, Reference, Tolerance, are_near, is_w
 // fit almost any direction.
 const spread_in_tolerances = 50
 
-pub data MarkerSighting { marker: Text, reference: Reference }
+// `record` is the number of the sighting's event.
+pub data MarkerSighting { record: Size, marker: Text, reference: Reference }
 
 // Only `judge` makes one, so every Check has passed.
 pub type Check {

@@ -4,7 +4,8 @@ const tripod = Tripod { station: at(20, 10, 101.5), zero: 73.0 }
 
 // A sighting of a marker that's recorded at one position, and really is at another.
 fn misplaced(marker: Str, recorded: Position, real: Position) -> MarkerSighting {
-  MarkerSighting { marker, reference: Reference { position: recorded, reading: tripod.read(real) } }
+  reference = Reference { position: recorded, reading: tripod.read(real) }
+  MarkerSighting { record: 1, marker, reference }
 }
 
 fn in_place(marker: Str, position: Position) -> MarkerSighting {

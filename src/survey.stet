@@ -1,13 +1,16 @@
 // Decides, one event at a time, where the instrument stands and which points are confirmed.
-import ./checks { Check, MarkerSighting }
+import ./checks { Check, MarkerSighting, is_seen_in_place }
 import ./events { Event, Sighting }
-import ./geometry { Metres, Pose, Position, Reading, Reference, Tolerance, is_within }
+import ./geometry { Metres, Pose, Position, Reading, Reference, Tolerance, are_near, is_within }
 
 // One stand of the tripod. Setups are numbered from 1.
 pub data Setup { number: Size, pose: Pose, markers: List<Text> }
 
 // A check that found the instrument on this setup. Its points share it.
-pub data SetupCheck { setup: Setup, check: Check }
+pub type SetupCheck { pub readonly setup: Setup, pub readonly check: Check }
+  claim every sighting in @check.sightings {
+    is_seen_in_place(sighting, @setup.pose, @check.tolerance)
+  }
 
 // The latest measurement of a point. `record` is its event's number, counting from 1.
 pub data Shot { record: Size, reading: Reading, note: Text }
@@ -64,6 +67,89 @@ pub type Survey {
   pub readonly awaiting: Map<Text, Shot> = Map(),
   pub readonly settled: Map<Text, SettledPoint> = Map(),
   round: Round = Round {},
+  last_restart: Size = 0,  // its event's number, which only the claims read
+}
+  // A point is confirmed only when checks before and after it agree, for the same setup.
+  claim every _, point in @settled {
+    if point.fate is :confirmed(found) { is_vouched_for(point.shot, found, @tolerance) }
+  }
+
+  // No point is both waiting and settled.
+  claim every name, _ in @awaiting { not @settled.has(name) }
+
+  // Points wait only behind a check that came before them and hasn't been followed by a failure.
+  claim every _, shot in @awaiting {
+    shot.record <= @event_count
+      and @standing is :restarted(before) | :checked(before)
+      and every sighting in before.check.sightings { sighting.record < shot.record }
+      and every sighting in @round.sightings { shot.record < sighting.record }
+  }
+
+  claim if @standing is :restarted(before) | :checked(before) {
+    before.check.tolerance == @tolerance
+      and every sighting in before.check.sightings { sighting.record <= @event_count }
+  }
+
+  // The check that a new point would wait behind was sighted since the last restart.
+  claim if @standing is :checked(before) {
+    every sighting in before.check.sightings { sighting.record > @last_restart }
+  }
+
+  claim @last_restart <= @event_count
+  claim every sighting in @round.sightings { @last_restart < sighting.record <= @event_count }
+  claim if @round.has_solved_setup { @awaiting.is_empty() }
+
+pub spec fn is_vouched_for(shot: Shot, found: Confirmation, tolerance: Metres) -> Bool {
+  (before, after) = (found.before, found.after)
+  identical(before.setup, after.setup)
+    and before.check.tolerance == tolerance
+    and after.check.tolerance == tolerance
+    and (every sighting in before.check.sightings { sighting.record < shot.record })
+    and (every sighting in after.check.sightings { sighting.record > shot.record })
+    and found.position == before.setup.pose.locate(shot.reading)
+    and agree_on(shot.reading, before, after, tolerance)
+}
+
+// The setup and its two checks put the point in three places, each near the other two.
+pub spec fn agree_on(
+  reading: Reading,
+  before: SetupCheck,
+  after: SetupCheck,
+  tolerance: Metres,
+) -> Bool {
+  by_setup = before.setup.pose.locate(reading)
+  by_before = before.check.pose.locate(reading)
+  by_after = after.check.pose.locate(reading)
+  are_near(by_before, by_after, tolerance)
+    and are_near(by_setup, by_before, tolerance)
+    and are_near(by_setup, by_after, tolerance)
+}
+
+pub spec fn Survey.has_point(self, name: Text) -> Bool { @awaiting.has(name) or @settled.has(name) }
+
+spec fn Survey.is_to_measure_again(self, name: Text) -> Bool {
+  @settled.get(name) is some(point) and point.fate is :measure_again(_)
+}
+
+// Each point is as it was, or was waiting and has been settled.
+spec fn only_settles(was: Survey, now: Survey) -> Bool {
+  every name: Text {
+    if was.awaiting.get(name) is some(shot) and not now.awaiting.has(name) {
+      now.settled.get(name) is some(point) and point.shot == shot
+    } else {
+      now.awaiting.get(name) == was.awaiting.get(name)
+        and identical(now.settled.get(name), was.settled.get(name))
+    }
+  }
+}
+
+// The operator says so, or a known marker isn't where the setup expects it.
+spec fn Survey.shows_a_move(self, event: Event) -> Bool {
+  event is :moved
+    or (event is :check(sighting)
+      and @marker_position(sighting.name) is some(position)
+      and @standing.setup() is some(setup)
+      and not are_near(setup.pose.locate(sighting.reading), position, @tolerance))
 }
 
 // A Survey's corrections are fixed from the start. To take in another, a Job makes a new Survey.
@@ -72,6 +158,37 @@ pub fn Survey.new(tolerance: Tolerance, take corrections: Map<Text, Position> = 
 }
 
 pub fn Survey.apply(edit self, event: Event) -> Report {
+  claim @event_count == old @event_count + 1
+  claim @last_restart == if event is :restart { @event_count } else { old @last_restart }
+
+  // No point is ever lost or made up.
+  claim every name: Text {
+    @has_point(name) == ((old self).has_point(name) or (event is :point(new) and new.name == name))
+  }
+
+  // A point starts to wait only when it's measured, and only if there's a check before it.
+  claim every name, shot in @awaiting {
+    (old @awaiting).get(name) == shot
+      or (event is :point(new)
+        and new.name == name
+        and shot.reading == new.reading
+        and shot.record == @event_count
+        and old @standing is :checked(_))
+  }
+
+  // Only a waiting point can become confirmed, and only by a marker's sighting.
+  claim every name, point in @settled {
+    if point.fate is :confirmed(_) {
+      identical((old @settled).get(name), point)
+        or (event is :check(_) and (old @awaiting).get(name) == point.shot)
+    }
+  }
+
+  // So a point that's waiting when a check fails is never confirmed by a later one.
+  claim if (old self).shows_a_move(event) {
+    every name, _ in old @awaiting { @is_to_measure_again(name) }
+  }
+
   @event_count += 1
   match event {
     :marker(marker) => {
@@ -98,6 +215,7 @@ pub fn Survey.apply(edit self, event: Event) -> Report {
     :restart => {
       if @standing is :checked(before) { @standing = :restarted(before) }
       @round = Round {}
+      @last_restart = @event_count
       Report {}
     }
   }
@@ -111,6 +229,10 @@ fn Survey.place_marker(edit self, name: Str, position: Position?) {
 }
 
 fn Survey.measure_point(edit self, sighting: Sighting) {
+  proved require if @standing is :checked(before) {
+    every earlier in before.check.sightings { earlier.record < @event_count }
+  }
+
   shot = Shot { record: @event_count, reading: sighting.reading, note: sighting.note }
   @round = Round {}
   if @standing is :checked(_) {
@@ -132,13 +254,20 @@ pub fn Standing.setup(self) -> Setup? {
 }
 
 fn Survey.sight_marker(edit self, sighting: Sighting) -> Report {
+  proved require @last_restart < @event_count
+  proved require every _, shot in @awaiting { shot.record < @event_count }
+  claim only_settles(old self, self)
+  claim if (old self).shows_a_move(:check(sighting)) {
+    every name, _ in old @awaiting { @is_to_measure_again(name) }
+  }
+
   if not @markers.has(sighting.name) { return Report { finding: :unknown_marker } }
 
   // Nobody can tell whether this sighting shows a move, so it can't be passed over.
   position = @marker_position(sighting.name)
     else return Report { finding: :unconfirmed_marker, rejected: @fail_check() }
   reference = Reference { position, reading: sighting.reading }
-  latest = MarkerSighting { marker: sighting.name, reference }
+  latest = MarkerSighting { record: @event_count, marker: sighting.name, reference }
   @round.sightings.retain(earlier => earlier.marker != latest.marker)
   @round.sightings.push(latest)
 
@@ -180,6 +309,9 @@ fn Survey.fail_check(edit self) -> Size {
 }
 
 fn Survey.reject_awaiting(edit self, doubt: Doubt) -> Size {
+  claim only_settles(old self, self) and @awaiting.is_empty()
+  claim every name, _ in old @awaiting { @is_to_measure_again(name) }
+
   shots = replace(edit @awaiting, Map())
   for name, shot in shots {
     @settled[name] = SettledPoint { shot, fate: :measure_again(doubt) }
@@ -190,6 +322,9 @@ fn Survey.reject_awaiting(edit self, doubt: Doubt) -> Size {
 
 // Each further marker in the round that solved a setup improves it, since it has no points yet.
 fn Survey.solve_setup(edit self, take check: Check, previous: Setup?) -> Finding {
+  proved require @awaiting.is_empty()
+  proved require check.tolerance == @tolerance and check.sightings == @round.sightings
+
   is_refinement = @round.has_solved_setup
   if is_refinement { _ = @setups.pop() }
   markers = check.sightings.map(sighting => copy sighting.marker)
@@ -201,10 +336,19 @@ fn Survey.solve_setup(edit self, take check: Check, previous: Setup?) -> Finding
 }
 
 fn Survey.continue_setup(edit self, take passed: SetupCheck) -> Report {
+  proved require identical(@standing.setup(), passed.setup)
+  proved require passed.check.tolerance == @tolerance and passed.check.sightings == @round.sightings
+  claim only_settles(old self, self)
+
   var report = Report { finding: :same_setup(passed.setup) }
   after = Frozen.of(passed)
   if @standing is :restarted(before) | :checked(before) {
-    for name, shot in replace(edit @awaiting, Map()) {
+    shots = replace(edit @awaiting, Map())
+    for name, shot in shots {
+      invariant every _, point in @settled {
+        if point.fate is :confirmed(found) { is_vouched_for(point.shot, found, @tolerance) }
+      }
+
       fate = fate_between(before, shot.reading, after, @tolerance)
       if fate is :confirmed(_) { report.confirmed += 1 } else { report.rejected += 1 }
       @settled[name] = SettledPoint { shot, fate }
@@ -223,6 +367,13 @@ fn fate_between(
   after: Frozen<SetupCheck>,
   tolerance: Tolerance,
 ) -> Fate {
+  claim (result is :confirmed(_)) == agree_on(reading, before, after, tolerance)
+  claim if result is :confirmed(found) {
+    identical(found.before, before)
+      and identical(found.after, after)
+      and found.position == before.setup.pose.locate(reading)
+  }
+
   position = before.setup.pose.locate(reading)
   by_before = before.check.pose.locate(reading)
   by_after = after.check.pose.locate(reading)

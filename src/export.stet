@@ -12,10 +12,29 @@ data Errand { name: Text, doubt: Doubt?, shot: Shot }
 
 pub data Lists { confirmed: List<MapPoint> = [], remeasure: List<Errand> = [] }
 
+spec fn is_listed(name: Text, confirmed: [MapPoint], remeasure: [Errand]) -> Bool {
+  (any point in confirmed { point.name == name })
+    or (any errand in remeasure { errand.name == name })
+}
+
 // Puts each point in one list, in the order that they were measured.
 pub fn lists(survey: Survey) -> Lists {
+  // The map has just the confirmed points, each where it was confirmed.
+  claim every point in result.confirmed { survey.position_of(point.name) == point.position }
+  claim every errand in result.remeasure {
+    survey.has_point(errand.name) and survey.position_of(errand.name) is none
+  }
+
+  claim every name: Text {
+    if survey.has_point(name) { is_listed(name, result.confirmed, result.remeasure) }
+  }
+
   var confirmed = List<MapPoint>(), remeasure = List<Errand>()
   for name, point in survey.settled {
+    invariant every done, _ in survey.settled {
+      _rest.has(done) or is_listed(done, confirmed, remeasure)
+    }
+
     match point.fate {
       :confirmed(found) => confirmed.push(MapPoint {
         name,
@@ -71,6 +90,9 @@ fn setups_csv(survey: Survey) -> Text {
 
 // Makes a new folder, which appears whole or not at all. Returns the lists that are in it.
 pub fn save(survey: Survey, folder: Path) -> Lists {
+  claim never uses files except [file_trees.save_tree_with, file_trees.TreeWriter.add_file]
+  claim before file_trees.save_tree_with(_, how, _) { not how.replace_target }
+
   sorted = lists(survey)
   options = system.TreeOptions { max_total_bytes: Size.largest(), mode: 0o666 }
   file_trees.save_tree_with(folder, options, (edit tree) => {

@@ -8,6 +8,20 @@ import ./geometry { Metres, Position, Tolerance }
 import ./survey { Report, Survey }
 
 pub type Job { pub readonly events: List<Event>, pub readonly survey: Survey }
+  // The survey has taken in every event, and the latest correction of every marker.
+  claim @survey.event_count == @events.size
+  claim every name: Text {
+    @survey.corrections.get(name) == latest_correction(@events, name)
+  }
+
+spec fn latest_correction(events: [Event], name: Text) -> Position? {
+  last = events.last() else return none
+  if last is :correct(marker) and marker.name == name {
+    return Position { east: marker.east, north: marker.north, height: marker.height }
+  }
+
+  latest_correction(events[..events.size - 1], name)
+}
 
 pub fn Job.new(tolerance: Tolerance, take events: List<Event>) -> Job {
   survey = replay(tolerance, events)
@@ -15,8 +29,14 @@ pub fn Job.new(tolerance: Tolerance, take events: List<Event>) -> Job {
 }
 
 fn latest_corrections(events: [Event]) -> Map<Text, Position> {
+  claim every name: Text { result.get(name) == latest_correction(events, name) }
+
   var corrections = Map<Text, Position>()
-  for event in events {
+  for at, event in events {
+    invariant every name: Text {
+      corrections.get(name) == latest_correction(events[..at], name)
+    }
+
     if event is :correct(marker) { corrections[marker.name] = marker.position() }
   }
 
@@ -41,6 +61,9 @@ pub data Recalculation {
 pub type Outcome = applied(Report) | recalculated(Recalculation)
 
 pub fn Job.add(edit self, event: Event) -> Outcome {
+  // No earlier event is changed or dropped, even by a correction.
+  claim @events == old @events + [event]
+
   @events.push(event)
   if event is not :correct(_) { return :applied(@survey.apply(event)) }
   corrected = replay(@survey.tolerance, @events)

@@ -52,6 +52,10 @@ fn read_between_turns(path: Path) -> List<u8> {
 
 // Saves the event so that it survives a power cut, and only then lets it change the job.
 pub fn Journal.record(edit self, event: Event) -> Outcome {
+  claim if succeeds { io.Appender.add returned _ and io.Appender.sync returned _ }
+  claim after io.Appender.add(_, _) returned _ { io.Appender.sync called }
+  claim if succeeds { @job.events.last() == event }
+
   var log = io.open_appender(@path, @bookmark.take())
   torn_end = @catch_up(log)
   if @job.refusal(event) is some(refusal) { fail refusal }

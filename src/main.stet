@@ -37,6 +37,20 @@ data Init {
 Options is cli.Cli { job as "JOB", command as "COMMAND" }
 Init is cli.Cli { tolerance as "--tolerance METRES" }
 
+// The journal is only ever made new or added to, and nothing else is written but a new export.
+claim never uses files except [
+  files.read,
+  io.make_folders,
+  io.save_new,
+  io.lock,
+  io.File.lock,
+  io.open_appender,
+  io.Appender.add,
+  io.Appender.sync,
+  io.Appender.into_bookmark,
+  export.save,
+]
+
 const refused: u8 = 1
 const storage_failed: u8 = 3
 

@@ -46,6 +46,9 @@ fn handle_line(edit journal: Journal, line: [u8], is_whole: Bool) -> Text? {
 }
 
 pub fn record_and_reply(edit journal: Journal, event: Event) {
+  // Nothing is called saved until it's on the disk.
+  claim before io.write_stdout(_) { Journal.record(_, event) returned _ }
+
   outcome = journal.record(event)
   survey = journal.job.survey
   io.write_stdout("saved {survey.event_count}: {messages.reply(event, outcome, survey)}\n")

@@ -99,6 +99,28 @@ pub type Survey {
   claim every sighting in @round.sightings { @last_restart < sighting.record <= @event_count }
   claim if @round.has_solved_setup { @awaiting.is_empty() }
 
+  // No confirmed point rests on a check against coordinates that have been corrected.
+  claim every _, point in @settled {
+    if point.fate is :confirmed(found) {
+      are_up_to_date(found.before.check.sightings, @corrections)
+        and are_up_to_date(found.after.check.sightings, @corrections)
+    }
+  }
+
+  claim if @standing is :restarted(before) | :checked(before) {
+    are_up_to_date(before.check.sightings, @corrections)
+  }
+  claim are_up_to_date(@round.sightings, @corrections)
+  claim every name, position in @markers {
+    if @corrections.get(name) is some(right) { position == right }
+  }
+
+spec fn are_up_to_date(sightings: [MarkerSighting], corrections: Map<Text, Position>) -> Bool {
+  every sighting in sightings {
+    if corrections.get(sighting.marker) is some(right) { sighting.reference.position == right }
+  }
+}
+
 pub spec fn is_vouched_for(shot: Shot, found: Confirmation, tolerance: Metres) -> Bool {
   (before, after) = (found.before, found.after)
   identical(before.setup, after.setup)
@@ -159,6 +181,7 @@ pub fn Survey.new(tolerance: Tolerance, take corrections: Map<Text, Position> = 
 
 pub fn Survey.apply(edit self, event: Event) -> Report {
   claim @event_count == old @event_count + 1
+  claim identical(@corrections, old @corrections) and @tolerance == old @tolerance
   claim @last_restart == if event is :restart { @event_count } else { old @last_restart }
 
   // No point is ever lost or made up.
@@ -346,7 +369,11 @@ fn Survey.continue_setup(edit self, take passed: SetupCheck) -> Report {
     shots = replace(edit @awaiting, Map())
     for name, shot in shots {
       invariant every _, point in @settled {
-        if point.fate is :confirmed(found) { is_vouched_for(point.shot, found, @tolerance) }
+        if point.fate is :confirmed(found) {
+          is_vouched_for(point.shot, found, @tolerance)
+            and are_up_to_date(found.before.check.sightings, @corrections)
+            and are_up_to_date(found.after.check.sightings, @corrections)
+        }
       }
 
       fate = fate_between(before, shot.reading, after, @tolerance)

@@ -18,3 +18,26 @@
 3. After a restart, no new point is trusted until fresh marker sightings say where the instrument is.
 4. When I correct a marker, all the coordinates that depend on it change together, or none does.
 5. Every point that I measured is either on the map or on the list to measure again, and never both.
+
+## Other rules that a user would notice
+- The tolerance is a straight distance in three dimensions. It's 20 mm unless `init` sets it, and is
+  fixed for the job.
+- Two of a check's markers have to be over 50 tolerances apart on the map, which is 1 m by default.
+- Every start of `record` counts as a restart, even after a clean exit.
+- A check takes the latest sighting of each marker since the last point, `moved` or restart. One
+  marker out of place fails it at once. If the markers then agree with each other, that's a new setup.
+- A setup's position comes from the check that solved it. Later checks only confirm it.
+- A point with no check before it is saved, and listed to measure again. So is one that's still
+  waiting at an export, though a later check can confirm that one.
+- Only the latest measurement of a name counts, even if an earlier one was confirmed.
+- A sighting of an unknown marker is saved and never used. A line that can't be read isn't saved, and
+  nor is a last line with no newline, since its last number may have been cut short.
+- A correction means that the marker was wrong all along, so it can confirm or withdraw points and
+  renumber setups. A marker that has physically moved needs a new name.
+- A promoted marker follows corrections to the markers behind it, and not later measurements of its
+  point. While that point isn't confirmed, sighting it fails a check. Correcting the marker itself
+  gives it fixed coordinates, and leaves the exported point as it was measured.
+- An export never replaces a folder, so an earlier one keeps the coordinates that it had.
+- The recorder stops if the disk fails.
+- A torn line in the journal stays there, unused, and each command warns of it. Damage to the last
+  record looks the same. Damage to an earlier one stops every command, and names the record.

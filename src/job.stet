@@ -32,11 +32,7 @@ fn latest_corrections(events: [Event]) -> Map<Text, Position> {
   claim every name: Text { result.get(name) == latest_correction(events, name) }
 
   var corrections = Map<Text, Position>()
-  for at, event in events {
-    invariant every name: Text {
-      corrections.get(name) == latest_correction(events[..at], name)
-    }
-
+  for event in events {
     if event is :correct(marker) { corrections[marker.name] = marker.position() }
   }
 

@@ -153,6 +153,14 @@ spec fn Survey.is_to_measure_again(self, name: Text) -> Bool {
   @settled.get(name) is some(point) and point.fate is :measure_again(_)
 }
 
+spec fn Survey.is_latest_sighting(self, seen: MarkerSighting, sighting: Sighting) -> Bool {
+  seen.record == @event_count
+    and seen.marker == sighting.name
+    and seen.reference.reading == sighting.reading
+    and @markers.get(sighting.name) is some(some(known))
+    and seen.reference.position == known
+}
+
 // Each point is as it was, or was waiting and has been settled.
 spec fn only_settles(was: Survey, now: Survey) -> Bool {
   every name: Text {
@@ -197,6 +205,11 @@ pub fn Survey.apply(edit self, event: Event) -> Report {
         and shot.reading == new.reading
         and shot.record == @event_count
         and old @standing is :checked(_))
+  }
+
+  // Checks are made of what was really sighted, and of where the markers are known to be.
+  claim every seen in @round.sightings {
+    (old @round.sightings).has(seen) or (event is :check(new) and @is_latest_sighting(seen, new))
   }
 
   // Only a waiting point can become confirmed, and only by a marker's sighting.
@@ -280,6 +293,10 @@ fn Survey.sight_marker(edit self, sighting: Sighting) -> Report {
   proved require @last_restart < @event_count
   proved require every _, shot in @awaiting { shot.record < @event_count }
   claim only_settles(old self, self)
+  claim every seen in @round.sightings {
+    (old @round.sightings).has(seen) or @is_latest_sighting(seen, sighting)
+  }
+
   claim if (old self).shows_a_move(:check(sighting)) {
     every name, _ in old @awaiting { @is_to_measure_again(name) }
   }

@@ -8,6 +8,9 @@
   in the same place, within the tolerance. So a far point can fail where a near one passes.
 - **Can a later check make up for a failed one?** Here it can't, since somebody may have knocked the
   tripod and put it back. The points that were waiting have to be measured again.
+- **When is a check over?** Two markers pass it and confirm its points, but a further marker still
+  belongs to it, and can withdraw them. So a tripod that's moved without `moved` costs those points,
+  if the next marker sighted is a new one. Older journals are read by this rule too.
 - **Is the map a local grid?** It's taken to be flat and at ground scale, with no allowance for a
   projection or the earth's curve. Markers in UTM would need a scale factor, most of all in the Andes.
 
@@ -25,7 +28,11 @@
 - Two of a check's markers have to be over 50 tolerances apart on the map, which is 1 m by default.
 - Every start of `record` counts as a restart, even after a clean exit.
 - A check takes the latest sighting of each marker since the last point, `moved` or restart. One
-  marker out of place fails it at once. If the markers then agree with each other, that's a new setup.
+  marker out of place fails it at once, whether it's sighted first or last. If the markers then agree
+  with each other, that's a new setup.
+- A check judges its points afresh at each further marker, until it fails or there's a point,
+  `promote`, `moved` or restart. That can withdraw a point, but never brings one back. A marker that
+  it has already seen in place withdraws nothing: if that's now out, the knock came after the check.
 - A setup's position comes from the check that solved it. Later checks only confirm it.
 - A point with no check before it is saved, and listed to measure again. So is one that's still
   waiting at an export, though a later check can confirm that one.

@@ -33,15 +33,30 @@ fn is_check(steps: [Step], index: Int) -> Bool {
   seen.size >= 2
 }
 
-fn should_be_confirmed(steps: [Step], index: Int) -> Bool {
-  var has_before = false, has_after = false
-  for other in 0..steps.size {
-    if stand_at(steps, other) != stand_at(steps, index) or not is_check(steps, other) { continue }
-    if other > index { has_after = true }
-    if other < index and not steps[other..index].has(:restart) { has_before = true }
+// The check that passed at this step goes on, and the first marker to be seen after a knock is new
+// to it. Nothing tells that from a marker that was out of place all along.
+fn is_spoiled(steps: [Step], index: Int) -> Bool {
+  start = steps[..index].find_last_where(step => step is :point | :announced_move | :restart) else 0
+  for later in index + 1..steps.size {
+    step = steps[later]
+    if step is :point | :announced_move | :restart { break }
+    if step is not :knock and stand_at(steps, later) != stand_at(steps, index) {
+      return not steps[start..later].has(step)
+    }
   }
 
-  has_before and has_after
+  false
+}
+
+fn should_be_confirmed(steps: [Step], index: Int) -> Bool {
+  var has_before = false
+  for other in 0..steps.size {
+    if stand_at(steps, other) != stand_at(steps, index) or not is_check(steps, other) { continue }
+    if other > index { return has_before and not is_spoiled(steps, other) }
+    if not steps[other..index].has(:restart) { has_before = true }
+  }
+
+  false
 }
 
 fn play(steps: [Step]) {

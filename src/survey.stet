@@ -50,12 +50,16 @@ pub type Finding =
 pub data Report {
   finding: Finding? = none,
   confirmed: Size = 0,       // points that were waiting
-  rejected: Size = 0,        // points that were waiting, and now have to be measured again
+  rejected: Size = 0,        // points that now have to be measured again
   superseded: Size? = none,  // the record of an earlier measurement of the same point
 }
 
 // The marker sightings since the last point, move or restart, with only the latest of each marker.
-data Round { sightings: List<MarkerSighting> = [], has_solved_setup: Bool = false }
+data Round {
+  sightings: List<MarkerSighting> = [],
+  has_solved_setup: Bool = false,
+  judged: List<Text> = [],  // the points that it has settled, which a further marker can withdraw
+}
 
 pub type Survey {
   pub readonly tolerance: Tolerance,
@@ -67,7 +71,9 @@ pub type Survey {
   pub readonly awaiting: Map<Text, Shot> = Map(),
   pub readonly settled: Map<Text, SettledPoint> = Map(),
   round: Round = Round {},
-  last_restart: Size = 0,  // its event's number, which only the claims read
+  // These are the numbers of events, which only the claims read.
+  last_restart: Size = 0,
+  last_point: Size = 0,
 }
   // A point is confirmed only when checks before and after it agree, for the same setup.
   claim every _, point in @settled {
@@ -79,11 +85,14 @@ pub type Survey {
 
   // Points wait only behind a check that came before them and hasn't been followed by a failure.
   claim every _, shot in @awaiting {
-    shot.record <= @event_count
-      and @standing is :restarted(before) | :checked(before)
+    @standing is :restarted(before) | :checked(before)
       and every sighting in before.check.sightings { sighting.record < shot.record }
-      and every sighting in @round.sightings { shot.record < sighting.record }
   }
+
+  // The check that's going on comes after every point.
+  claim every _, shot in @awaiting { shot.record <= @last_point }
+  claim every _, point in @settled { point.shot.record <= @last_point }
+  claim every sighting in @round.sightings { sighting.record > @last_point }
 
   claim if @standing is :restarted(before) | :checked(before) {
     before.check.tolerance == @tolerance
@@ -95,9 +104,16 @@ pub type Survey {
     every sighting in before.check.sightings { sighting.record > @last_restart }
   }
 
-  claim @last_restart <= @event_count
+  claim @last_restart <= @event_count and @last_point <= @event_count
   claim every sighting in @round.sightings { @last_restart < sighting.record <= @event_count }
-  claim if @round.has_solved_setup { @awaiting.is_empty() }
+  claim if @round.has_solved_setup { @awaiting.is_empty() and @round.judged.is_empty() }
+
+  // While a check can still withdraw its points, it's the one that the instrument last passed.
+  claim every name in @round.judged {
+    @settled.get(name) is some(point)
+      and @standing is :checked(latest)
+      and if point.fate is :confirmed(found) { identical(found.before.setup, latest.setup) }
+  }
 
   // No confirmed point rests on a check against coordinates that have been corrected.
   claim every _, point in @settled {
@@ -161,16 +177,27 @@ spec fn Survey.is_latest_sighting(self, seen: MarkerSighting, sighting: Sighting
     and seen.reference.position == known
 }
 
-// Each point is as it was, or was waiting and has been settled.
-spec fn only_settles(was: Survey, now: Survey) -> Bool {
-  every name: Text {
-    if was.awaiting.get(name) is some(shot) and not now.awaiting.has(name) {
-      now.settled.get(name) is some(point) and point.shot == shot
-    } else {
-      now.awaiting.get(name) == was.awaiting.get(name)
-        and identical(now.settled.get(name), was.settled.get(name))
+// It's the same measurement, and if it's confirmed, it already was, in the same place.
+spec fn is_no_surer(now: SettledPoint, was: SettledPoint) -> Bool {
+  now.shot == was.shot
+    and if now.fate is :confirmed(found) {
+      was.fate is :confirmed(earlier) and found.position == earlier.position
     }
-  }
+}
+
+// No point comes or goes. A waiting one may be settled, and a settled one may be judged again, if
+// its check is still going on.
+spec fn only_settles(was: Survey, now: Survey) -> Bool {
+  (every name, shot in now.awaiting { was.awaiting.get(name) == shot })
+    and (every name, shot in was.awaiting {
+      now.awaiting.has(name) or (now.settled.get(name) is some(point) and point.shot == shot)
+    })
+    and (every name, _ in now.settled { was.has_point(name) })
+    and every name, earlier in was.settled {
+      now.settled.get(name) is some(point)
+        and is_no_surer(point, earlier)
+        and (was.round.judged.has(name) or identical(point, earlier))
+    }
 }
 
 // The operator says so, or a known marker isn't where the setup expects it.
@@ -180,6 +207,12 @@ spec fn Survey.shows_a_move(self, event: Event) -> Bool {
       and @marker_position(sighting.name) is some(position)
       and @standing.setup() is some(setup)
       and not are_near(setup.pose.locate(sighting.reading), position, @tolerance))
+}
+
+// The marker is new to the check that's going on, and is out of place.
+spec fn Survey.fails_further_marker(self, sighting: Sighting) -> Bool {
+  @shows_a_move(:check(sighting))
+    and every earlier in @round.sightings { earlier.marker != sighting.name }
 }
 
 // A Survey's corrections are fixed from the start. To take in another, a Job makes a new Survey.
@@ -215,7 +248,7 @@ pub fn Survey.apply(edit self, event: Event) -> Report {
   // Only a waiting point can become confirmed, and only by a marker's sighting.
   claim every name, point in @settled {
     if point.fate is :confirmed(_) {
-      identical((old @settled).get(name), point)
+      ((old @settled).get(name) is some(earlier) and is_no_surer(point, earlier))
         or (event is :check(_) and (old @awaiting).get(name) == point.shot)
     }
   }
@@ -223,6 +256,11 @@ pub fn Survey.apply(edit self, event: Event) -> Report {
   // So a point that's waiting when a check fails is never confirmed by a later one.
   claim if (old self).shows_a_move(event) {
     every name, _ in old @awaiting { @is_to_measure_again(name) }
+  }
+
+  // Nor does it matter that the marker comes last, when the others have already passed the check.
+  claim if event is :check(new) and (old self).fails_further_marker(new) {
+    every name in old @round.judged { @is_to_measure_again(name) }
   }
 
   @event_count += 1
@@ -233,6 +271,7 @@ pub fn Survey.apply(edit self, event: Event) -> Report {
     }
     :correct(_) => Report {}
     :promote(name) => {
+      @round.judged = []  // Later setups may rest on the point, so its check has to be over.
       @place_marker(name, @position_of(name))
       Report {}
     }
@@ -271,6 +310,7 @@ fn Survey.measure_point(edit self, sighting: Sighting) {
 
   shot = Shot { record: @event_count, reading: sighting.reading, note: sighting.note }
   @round = Round {}
+  @last_point = @event_count
   if @standing is :checked(_) {
     _ = @settled.swap_remove(sighting.name)
     @awaiting[sighting.name] = shot
@@ -290,8 +330,7 @@ pub fn Standing.setup(self) -> Setup? {
 }
 
 fn Survey.sight_marker(edit self, sighting: Sighting) -> Report {
-  proved require @last_restart < @event_count
-  proved require every _, shot in @awaiting { shot.record < @event_count }
+  proved require @last_restart < @event_count and @last_point < @event_count
   claim only_settles(old self, self)
   claim every seen in @round.sightings {
     (old @round.sightings).has(seen) or @is_latest_sighting(seen, sighting)
@@ -301,11 +340,19 @@ fn Survey.sight_marker(edit self, sighting: Sighting) -> Report {
     every name, _ in old @awaiting { @is_to_measure_again(name) }
   }
 
+  claim if (old self).fails_further_marker(sighting) {
+    every name in old @round.judged { @is_to_measure_again(name) }
+  }
+
   if not @markers.has(sighting.name) { return Report { finding: :unknown_marker } }
+
+  // A further marker belongs to the same check, even if that has passed without it. One that the
+  // check has already seen can only show that something has shifted since.
+  is_further = not @round.sightings.any(earlier => earlier.marker == sighting.name)
 
   // Nobody can tell whether this sighting shows a move, so it can't be passed over.
   position = @marker_position(sighting.name)
-    else return Report { finding: :unconfirmed_marker, rejected: @fail_check() }
+    else return Report { finding: :unconfirmed_marker, rejected: @fail_check(is_further) }
   reference = Reference { position, reading: sighting.reading }
   latest = MarkerSighting { record: @event_count, marker: sighting.name, reference }
   @round.sightings.retain(earlier => earlier.marker != latest.marker)
@@ -315,17 +362,17 @@ fn Survey.sight_marker(edit self, sighting: Sighting) -> Report {
   previous = @standing.setup()
   has_held =
     previous is some(setup) and @round.sightings.all(each => each.fits(setup.pose, @tolerance))
-  rejected = if has_held { 0 } else { @fail_check() }
+  rejected = if has_held { 0 } else { @fail_check(is_further) }
 
   match checks.judge(@round.sightings, @tolerance) {
     :too_few_markers => Report { finding: @finding_so_far(latest, previous), rejected }
     :markers_disagree(worst, miss) => Report {
       finding: :markers_disagree(worst, miss),
-      rejected: rejected + @fail_check(),
+      rejected: rejected + @fail_check(is_further),
     }
     :passed(check) => {
       if previous is some(setup) and has_held and not @round.has_solved_setup {
-        return @continue_setup(SetupCheck { setup, check })
+        return @continue_setup(SetupCheck { setup, check }, is_further)
       }
 
       Report { finding: @solve_setup(check, previous), rejected }
@@ -342,10 +389,47 @@ fn Survey.finding_so_far(self, latest: MarkerSighting, previous: Setup?) -> Find
 }
 
 // Returns how many points that cost.
-fn Survey.fail_check(edit self) -> Size {
+fn Survey.fail_check(edit self, is_further: Bool) -> Size {
+  claim only_settles(old self, self) and @awaiting.is_empty() and @round.judged.is_empty()
+  claim every name, _ in old @awaiting { @is_to_measure_again(name) }
+  claim if is_further {
+    every name in old @round.judged { @is_to_measure_again(name) }
+  }
+
+  withdrawn = if is_further { @judge_again(none) } else { 0 }
   rejected = @reject_awaiting(:check_failed)
+  @round.judged = []
   if @standing.setup() is some(setup) { @standing = :in_doubt(setup) }
-  rejected
+  withdrawn + rejected
+}
+
+// Holds the points that this check has confirmed to the whole of it, which is none if it has
+// failed. Returns how many that withdrew.
+fn Survey.judge_again(edit self, whole: Frozen<SetupCheck>?) -> Size {
+  proved require if whole is some(after) {
+    identical(@standing.setup(), after.setup)
+      and after.check.tolerance == @tolerance
+      and after.check.sightings == @round.sightings
+  }
+
+  claim only_settles(old self, self)
+  claim if whole is none {
+    every name in @round.judged { @is_to_measure_again(name) }
+  }
+
+  var withdrawn: Size = 0
+  for name in @round.judged {
+    edit point = @settled.get(name) else panic("a point that's been judged is settled")
+    :confirmed(found) = point.fate else continue
+    point.fate = match whole {
+      some(after) => fate_between(found.before, point.shot.reading, after, @tolerance)
+      none => :measure_again(:check_failed)
+    }
+
+    if point.fate is :measure_again(_) { withdrawn += 1 }
+  }
+
+  withdrawn
 }
 
 fn Survey.reject_awaiting(edit self, doubt: Doubt) -> Size {
@@ -354,6 +438,16 @@ fn Survey.reject_awaiting(edit self, doubt: Doubt) -> Size {
 
   shots = replace(edit @awaiting, Map())
   for name, shot in shots {
+    invariant every other: Text {
+      if shots.get(other) is some(done) and not _rest.has(other) {
+        @settled.get(other) is some(point)
+          and point.shot == done
+          and point.fate is :measure_again(_)
+      } else {
+        identical(@settled.get(other), (old @settled).get(other))
+      }
+    }
+
     @settled[name] = SettledPoint { shot, fate: :measure_again(doubt) }
   }
 
@@ -362,7 +456,7 @@ fn Survey.reject_awaiting(edit self, doubt: Doubt) -> Size {
 
 // Each further marker in the round that solved a setup improves it, since it has no points yet.
 fn Survey.solve_setup(edit self, take check: Check, previous: Setup?) -> Finding {
-  proved require @awaiting.is_empty()
+  proved require @awaiting.is_empty() and @round.judged.is_empty()
   proved require check.tolerance == @tolerance and check.sightings == @round.sightings
 
   is_refinement = @round.has_solved_setup
@@ -375,13 +469,14 @@ fn Survey.solve_setup(edit self, take check: Check, previous: Setup?) -> Finding
   if is_refinement { :refined_setup(setup) } else { :new_setup(setup, previous) }
 }
 
-fn Survey.continue_setup(edit self, take passed: SetupCheck) -> Report {
+fn Survey.continue_setup(edit self, take passed: SetupCheck, is_further: Bool) -> Report {
   proved require identical(@standing.setup(), passed.setup)
   proved require passed.check.tolerance == @tolerance and passed.check.sightings == @round.sightings
   claim only_settles(old self, self)
 
   var report = Report { finding: :same_setup(passed.setup) }
   after = Frozen.of(passed)
+  if is_further { report.rejected = @judge_again(after) }
   if @standing is :restarted(before) | :checked(before) {
     shots = replace(edit @awaiting, Map())
     for name, shot in shots {
@@ -396,6 +491,7 @@ fn Survey.continue_setup(edit self, take passed: SetupCheck) -> Report {
       fate = fate_between(before, shot.reading, after, @tolerance)
       if fate is :confirmed(_) { report.confirmed += 1 } else { report.rejected += 1 }
       @settled[name] = SettledPoint { shot, fate }
+      @round.judged.push(name)
     }
   }
 

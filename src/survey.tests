@@ -132,3 +132,57 @@ test "a marker whose point isn't confirmed fails any check that it's in" {
   expect survey.apply_all([:promote("wall"), first_stand.check("wall", wall)])
     is Report { finding: some(:unconfirmed_marker), rejected: 1, .. }
 }
+
+// Sights the markers in this order. C is 200 mm from where it's recorded.
+fn with_c_out(order: Str) -> List<Event> {
+  order.words().map(name => first_stand.check(name, match name {
+    "A" => marker_a
+    "B" => marker_b
+    else => at(1030.2, 2050, 3398)
+  }))
+}
+
+test "a marker that's out of place fails a closing check, wherever it comes in it" {
+  var survey = with_wall_awaiting()
+  order = each("A B C", "A C B", "B A C", "B C A", "C A B", "C B A", "A A B B C C")
+  _ = survey.apply_all(with_c_out(order) + first_stand.check_a_and_b())
+  expect survey.doubt_of("wall") == :check_failed
+}
+
+test "a further marker withdraws only the points that its own check confirmed" {
+  var survey = with_wall_awaiting()
+  _ = survey.apply_all(first_stand.check_a_and_b() + [first_stand.point("stair", stair)])
+  expect survey.apply_all(with_c_out("A B C")) is Report { confirmed: 0, rejected: 1, .. }
+  expect is_at(survey.position_of("wall"), wall) and survey.doubt_of("stair") == :check_failed
+}
+
+test "a further marker that's in place confirms nothing twice" {
+  var survey = with_wall_awaiting()
+  expect survey.apply_all(first_stand.check_a_and_b() + [first_stand.check("C", marker_c)])
+    is Report { finding: some(:same_setup(_)), confirmed: 0, rejected: 0, .. }
+  expect is_at(survey.position_of("wall"), wall)
+}
+
+test "a distant point has to agree with the whole of its closing check, in any order" {
+  var survey = with_wall_awaiting()
+  _ = survey.apply(first_stand.point("ridge", at(1020, 2300, 3450)))
+  c = first_stand.check("C", at(1030.015, 2050, 3398))  // This fits, but turns the check a little.
+  round = first_stand.check_a_and_b()
+  _ = survey.apply_all(each(round + [c], [c] + round))
+  expect is_at(survey.position_of("wall"), wall) and survey.doubt_of("ridge") == :checks_disagree
+}
+
+test "a marker that was in place and no longer is shows a later knock, which costs no points" {
+  var survey = with_wall_awaiting()
+  knocked = first_stand.twisted(0.5)
+  _ = survey.apply_all(first_stand.check_a_and_b() + knocked.check_a_and_b())
+  _ = survey.apply(knocked.check("C", marker_c))
+  expect is_at(survey.position_of("wall"), wall) and survey.setups.size == 2
+}
+
+test "a check is over at the next point, promotion, move or restart" {
+  var survey = with_wall_awaiting()
+  next: Event = each(first_stand.point("stair", stair), :promote("wall"), :moved, :restart)
+  _ = survey.apply_all(first_stand.check_a_and_b() + [next] + with_c_out("C"))
+  expect is_at(survey.position_of("wall"), wall)
+}

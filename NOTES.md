@@ -46,5 +46,7 @@
   gives it fixed coordinates, and leaves the exported point as it was measured.
 - An export never replaces a folder, so an earlier one keeps the coordinates that it had.
 - The recorder stops if the disk fails.
+- Before a run adds to a journal that another wrote last, it adds a blank line. If the last record
+  reaches a new 4 KB block, it fills that block with spaces, and repeats the record after it.
 - A torn line in the journal stays there, unused, and each command warns of it. Damage to the last
   record looks the same. Damage to an earlier one stops every command, and names the record.

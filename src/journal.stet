@@ -17,6 +17,7 @@ pub type Journal {
   pub readonly cursor: Cursor,
   pub readonly job: Job,
   bookmark: io.Bookmark? = none,
+  synced_size: Size,  // how much of the file this run knows to be on the disk
 }
 
 fn journal_path(folder: Path) -> Path { "{folder}/journal" }
@@ -39,8 +40,9 @@ pub fn open(folder: Path) -> Journal {
   }
 
   var cursor = Cursor.new(contents)
-  job = Job.new(cursor.tolerance, cursor.read_on(contents[cursor.end..]))
-  Journal { path, cursor, job }
+  header_size = cursor.end
+  job = Job.new(cursor.tolerance, cursor.read_on(contents[header_size..]))
+  Journal { path, cursor, job, synced_size: header_size }
 }
 
 // Without the lock, this could see a record that its writer then fails to save.
@@ -60,13 +62,21 @@ pub fn Journal.record(edit self, event: Event) -> Outcome {
   torn_end = @catch_up(log)
   if @job.refusal(event) is some(refusal) { fail refusal }
 
+  // The seal has a sync of its own, so that only the last record can ever be in doubt.
+  if log.size != @synced_size {
+    seal = @cursor.seal(torn_end)
+    log.add(seal)
+    log.sync()
+    _ = @cursor.read_on(torn_end + seal)
+  }
+
   line = records.record_line(Record { number: @cursor.record_count + 1, time: Clock.now(), event })
-  addition = if torn_end.is_empty() { line } else { records.torn_line_ending + line }
-  log.add(addition)
+  log.add(line)
   log.sync()
+  @synced_size = log.size
   @bookmark = log.into_bookmark()
 
-  _ = @cursor.read_on(torn_end + addition.bytes)
+  _ = @cursor.read_on(line)
   @job.add(event)
 }
 

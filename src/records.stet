@@ -4,6 +4,8 @@
 // A power cut can leave part of a line at the end. It's never removed, but is closed off so that it
 // can't be read as a record. The numbers tell such a line from a record that has been damaged
 // since.
+//
+// A line that begins with a space is part of a seal. It's blank, or is a spare copy of a record.
 import crc
 import json { Json }
 import ./events { Event }
@@ -17,7 +19,10 @@ pub Record is Json { is_saved = true }
 
 // This ends a torn line. The mark spoils the checksum of one that only lacks its newline, which was
 // never acknowledged and has already been passed over.
-pub const torn_line_ending = "!\n"
+const torn_line_ending = "!\n"
+
+// A disk saves a file in blocks of this size.
+const block_size = 4096
 
 pub fn header_line(tolerance: Tolerance) -> Text {
   with_checksum(json.encode(Header { tolerance }))
@@ -56,6 +61,8 @@ pub type Cursor {
   line_count: Size = 1,
   skipped_lines: List<Size> = [],
   has_torn_end: Bool = false,
+  last_record: List<u8> = [],  // its line, with no newline
+  last_record_start: Size,
 }
 
 // Reads the header at the start of a journal.
@@ -64,7 +71,12 @@ pub fn Cursor.new(contents: [u8]) -> Cursor fails Damage {
   body = checked_body(contents[..line_end]) else fail Damage.no_header
   header = json.decode_saved<Header>(body) catch _ { fail Damage.unknown_record(1) }
   end = line_end + 1
-  Cursor { tolerance: header.tolerance, end, checksum: crc.crc32(0, contents[..end]) }
+  Cursor {
+    tolerance: header.tolerance,
+    end,
+    checksum: crc.crc32(0, contents[..end]),
+    last_record_start: end,
+  }
 }
 
 // Returns the events in `rest`, which is all of the journal from `end` on.
@@ -83,12 +95,19 @@ pub fn Cursor.read_on(edit self, rest: [u8]) -> List<Event> fails Damage {
 
 fn Cursor.read_line(edit self, line: [u8]) -> Event? fails Damage {
   @line_count += 1
-  if checked_body(line) is some(body) {
+  is_in_seal = line.starts_with(" ")
+  text = line.trim_start()
+  if is_in_seal and (text.is_empty() or text == @last_record) { return none }
+
+  if checked_body(text) is some(body) {
     record = json.decode_saved<Record>(body) catch _ { fail Damage.unknown_record(@line_count) }
     expected = @record_count + 1
     if record.number > expected { fail Damage.missing_record(expected, @line_count) }
     if record.number == expected {
       @record_count = expected
+      @last_record.clear()
+      @last_record.extend(text)
+      if not is_in_seal { @last_record_start = @end }
       return record.event
     }
   }
@@ -96,6 +115,22 @@ fn Cursor.read_line(edit self, line: [u8]) -> Event? fails Damage {
   // This is a torn line, or a stale copy of an earlier one that a power cut has left.
   @skipped_lines.push(@line_count)
   none
+}
+
+// Returns what to add and sync before building on a journal that another run wrote last.
+//
+// That run may have been killed before its last record was synced, or just after the sync failed.
+// The record still reads back, but a power cut could take it and leave a gap in the numbers. If it
+// lies within a block that was on the disk already, any further write to that block saves it. But a
+// new block whose sync failed is lost for good, with all that's added to it. So if the record may
+// have reached one, the seal fills that up, and repeats the record in the next.
+pub fn Cursor.seal(self, torn_end: [u8]) -> List<u8> {
+  closing = if torn_end.is_empty() { "" } else { torn_line_ending }
+  size = @end + torn_end.size
+  if size < @last_record_start.round_up(block_size) { return concat([closing, " \n"]) }
+
+  padding = " ".repeat(block_size - (size + closing.size) % block_size)
+  concat([closing, padding, "\n ", @last_record, "\n"])
 }
 
 // Returns true if a journal with these contents still begins with all that has been read.

@@ -50,6 +50,34 @@ test "a line that's torn anywhere is passed over, both before and after it's clo
     == (site_markers() + [Event.restart], [5])
 }
 
+// Two of these reach from the journal's first block into its second.
+fn long_point() -> Event {
+  :point(Sighting { name: "P", reading: first_stand.read(wall), note: "x".repeat(2048) })
+}
+
+test "a seal ends a torn line, and adds no event and no other warning" {
+  events = [long_point(), each(Event.moved, long_point())]
+  torn_end = each("", "1234abcd \{")
+  whole = journal_of(events)
+  var cursor = Cursor.new(whole)
+  _ = cursor.read_on(whole[cursor.end..] + torn_end)
+  expect read_all(concat([whole, torn_end, cursor.seal(torn_end), line_of(3, :restart)]))
+    == (events + [Event.restart], if torn_end.is_empty() { [] } else { [4] })
+}
+
+test "a seal's spare copy stands in for a lost record, and is in just as much doubt" {
+  events = [long_point(), long_point()]
+  var contents = journal_of(events).into_bytes()
+  for lost_block in [1, 2] {
+    var cursor = Cursor.new(contents)
+    expect cursor.read_on(contents[cursor.end..]) == events
+    contents.append(cursor.seal([]))
+    contents[4096 * lost_block] = 0
+  }
+
+  expect read_all(contents).0 == events
+}
+
 test "a stale copy of a record isn't taken twice" {
   expect read_all(journal_of([:moved]) + line_of(1, :moved)) == ([Event.moved], [3])
 }

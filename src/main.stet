@@ -51,6 +51,15 @@ claim never uses files except [
   export.save,
 ]
 
+// Only `Journal.record` adds to it, so the rules on that cover every command.
+claim never uses io.Appender.add except [Journal.record]
+
+// A run saves its restart before it takes any sighting, so none can lean on an earlier run's check.
+claim before Journal.record(_, event) {
+  event is :restart | :correct(_)
+    or any Journal.record(_, earlier) returned _ { earlier is :restart }
+}
+
 const refused: u8 = 1
 const storage_failed: u8 = 3
 

@@ -56,6 +56,16 @@ test "after a restart, the recorder solves a new setup if the instrument has mov
   })
 }
 
+test "after a restart, a point isn't trusted until two markers have been sighted" with scenarios {
+  with_job(() => {
+    first = each("", "check A 0 90 30 1.5\n")
+    replies = record_lines(first + "point stair 270 90 5 1.5\n" + check_a_and_b).stdout
+    expect replies.contains("stair has no check before it, so measure it again.")
+    expect run_command("site status").stdout
+      .ends_with("Points: 1 confirmed, 0 awaiting a check, 1 to measure again\n")
+  })
+}
+
 test "a line that's turned down is named, and the rest are saved" with scenarios {
   with_job(() => {
     result = record_lines("point P 400 90 10 1.5\n\nmarker A 1 2 3\nmoved\npoint P 1 90 10 1.5")

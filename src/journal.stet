@@ -56,7 +56,30 @@ fn read_between_turns(path: Path) -> List<u8> {
 pub fn Journal.record(edit self, event: Event) -> Outcome {
   claim if succeeds { io.Appender.add returned _ and io.Appender.sync returned _ }
   claim after io.Appender.add(_, _) returned _ { io.Appender.sync called }
+
+  // What was synced is the job's own journal, and it ends with a line that has this very event,
+  // under the next number.
+  claim if succeeds {
+    any io.Appender.sync(log) returned _ {
+      log.file.name == @path.display()
+        and log.synced_size == log.size
+        and any records.record_line(record) returned line {
+          record.event == event
+            and record.number == @cursor.record_count
+            and records.is_line_of(line, record)
+            and log.added.ends_with(line)
+        }
+    }
+  }
+
   claim if succeeds { @job.events.last() == event }
+
+  // Nothing but a seal is added after bytes that this run hasn't synced.
+  claim before io.Appender.add(log, data) {
+    log.size == old @synced_size
+      or (io.Appender.sync returned _ and log.synced_size == log.size)
+      or any Cursor.seal(_, _) returned seal { data == seal }
+  }
 
   var log = io.open_appender(@path, @bookmark.take())
   torn_end = @catch_up(log)

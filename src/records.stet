@@ -28,9 +28,29 @@ pub fn header_line(tolerance: Tolerance) -> Text {
   with_checksum(json.encode(Header { tolerance }))
 }
 
-pub fn record_line(record: Record) -> Text { with_checksum(json.encode(record)) }
+// The bytes are one whole line, which has all of the record and the right checksum.
+pub spec fn is_line_of(line: [u8], record: Record) -> Bool {
+  line.find('\n') == line.size - 1 and has_record(line[..line.size - 1], record)
+}
 
-fn checksum(body: [u8]) -> Text { Int(crc.crc32(0, body)).hex(8) }
+spec fn has_record(text: [u8], record: Record) -> Bool {
+  text.size > 9
+    and text[..8] == checksum(text[9..]).bytes
+    and text[8] == ' '
+    and json.spells(text[9..], record)
+}
+
+pub fn record_line(record: Record) -> Text {
+  claim is_line_of(result, record)
+
+  with_checksum(json.encode(record))
+}
+
+fn checksum(body: [u8]) -> Text {
+  claim result.size == 8 and every byte in result.bytes { byte is '0'..='9' | 'a'..='f' }
+
+  Int(crc.crc32(0, body)).hex(8)
+}
 
 fn with_checksum(body: Str) -> Text { "{checksum(body)} {body}\n" }
 
@@ -81,8 +101,25 @@ pub fn Cursor.new(contents: [u8]) -> Cursor fails Damage {
 
 // Returns the events in `rest`, which is all of the journal from `end` on.
 pub fn Cursor.read_on(edit self, rest: [u8]) -> List<Event> fails Damage {
+  claim if succeeds { @record_count == old @record_count + result.size }
+  claim if succeeds and rest.last() == '\n' { @end == old @end + rest.size }
+
+  // The next record is read back as just the event that was saved.
+  claim every record: Record {
+    if is_line_of(rest, record) and record.number == old @record_count + 1 {
+      succeeds and result == [record.event]
+    }
+  }
+
   var events = List<Event>(), unread = rest
   while unread.cut('\n') is (line, some(following)) {
+    invariant every record: Record {
+      if is_line_of(rest, record) and record.number == old @record_count + 1 {
+        (unread == rest and events.is_empty() and @record_count == old @record_count)
+          or (unread.is_empty() and events == [record.event])
+      }
+    }
+
     if @read_line(line) is some(event) { events.push(event) }
     @end += line.size + 1
     unread = following
@@ -94,6 +131,16 @@ pub fn Cursor.read_on(edit self, rest: [u8]) -> List<Event> fails Damage {
 }
 
 fn Cursor.read_line(edit self, line: [u8]) -> Event? fails Damage {
+  claim if succeeds {
+    @record_count == old @record_count + if result is none { 0 } else { 1 }
+  }
+
+  claim every record: Record {
+    if has_record(line, record) and record.number == old @record_count + 1 {
+      succeeds and result == record.event
+    }
+  }
+
   @line_count += 1
   is_in_seal = line.starts_with(" ")
   text = line.trim_start()
@@ -125,6 +172,8 @@ fn Cursor.read_line(edit self, line: [u8]) -> Event? fails Damage {
 // new block whose sync failed is lost for good, with all that's added to it. So if the record may
 // have reached one, the seal fills that up, and repeats the record in the next.
 pub fn Cursor.seal(self, torn_end: [u8]) -> List<u8> {
+  claim result.last() == '\n'  // So the next record begins a line.
+
   closing = if torn_end.is_empty() { "" } else { torn_line_ending }
   size = @end + torn_end.size
   if size < @last_record_start.round_up(block_size) { return concat([closing, " \n"]) }

@@ -14,6 +14,30 @@ pub type Job { pub readonly events: List<Event>, pub readonly survey: Survey }
     @survey.corrections.get(name) == latest_correction(@events, name)
   }
 
+  // It's exactly what the events give from the start, with those corrections known all along. So
+  // it keeps nothing that was worked out before one of them, however indirectly.
+  claim identical(survey_after(@events, @survey.tolerance, @survey.corrections), @survey)
+
+spec fn survey_after(
+  events: [Event],
+  tolerance: Tolerance,
+  corrections: Map<Text, Position>,
+) -> Survey? {
+  last = events.last() else return new_survey(tolerance, corrections)
+  with_event(try survey_after(events[..events.size - 1], tolerance, corrections), last)
+}
+
+// Only the claims call these two. To a proof, their result is none if the call doesn't return.
+fn new_survey(tolerance: Tolerance, corrections: Map<Text, Position>) -> Survey? {
+  Survey.new(tolerance, corrections)
+}
+
+fn with_event(survey: Survey, event: Event) -> Survey? {
+  var next = copy survey
+  _ = next.apply(event)
+  next
+}
+
 spec fn latest_correction(events: [Event], name: Text) -> Position? {
   last = events.last() else return none
   if last is :correct(marker) and marker.name == name {
@@ -24,6 +48,8 @@ spec fn latest_correction(events: [Event], name: Text) -> Position? {
 }
 
 pub fn Job.new(tolerance: Tolerance, take events: List<Event>) -> Job {
+  claim result.events == old events and result.survey.tolerance == tolerance
+
   survey = replay(tolerance, events)
   Job { events, survey }
 }
@@ -41,7 +67,12 @@ fn latest_corrections(events: [Event]) -> Map<Text, Position> {
 
 fn replay(tolerance: Tolerance, events: [Event]) -> Survey {
   var survey = Survey.new(tolerance, latest_corrections(events))
-  for event in events { _ = survey.apply(event) }
+  for index, event in events {
+    invariant identical(survey_after(events[..index], tolerance, survey.corrections), survey)
+
+    _ = survey.apply(event)
+  }
+
   survey
 }
 
@@ -59,6 +90,7 @@ pub type Outcome = applied(Report) | recalculated(Recalculation)
 pub fn Job.add(edit self, event: Event) -> Outcome {
   // No earlier event is changed or dropped, even by a correction.
   claim @events == old @events + [event]
+  claim @survey.tolerance == old @survey.tolerance
 
   @events.push(event)
   if event is not :correct(_) { return :applied(@survey.apply(event)) }

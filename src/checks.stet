@@ -19,6 +19,9 @@ pub type Check {
     any b in @sightings { a.reference.position != b.reference.position }
   }
 
+  // Its pose is worked out from those sightings, and from nothing else.
+  claim identical(pose_from(@sightings), @pose)
+
   // Each was seen where it's known to be.
   claim every sighting in @sightings { is_seen_in_place(sighting, @pose, @tolerance) }
 
@@ -51,13 +54,17 @@ fn fix_a_direction(sightings: [MarkerSighting], tolerance: Tolerance) -> Bool {
   })
 }
 
+fn pose_from(sightings: [MarkerSighting]) -> Pose {
+  geometry.resect(sightings.map(sighting => sighting.reference))
+}
+
 pub fn judge(sightings: [MarkerSighting], tolerance: Tolerance) -> Verdict {
   claim if result is :passed(passed) {
     passed.sightings == sightings and passed.tolerance == tolerance
   }
 
   if not fix_a_direction(sightings, tolerance) { return :too_few_markers }
-  pose = geometry.resect(sightings.map(sighting => sighting.reference))
+  pose = pose_from(sightings)
   if sightings.all(sighting => sighting.fits(pose, tolerance)) {
     return :passed(Check { sightings: copy sightings, pose, tolerance })
   }

@@ -84,7 +84,7 @@ fn setups_csv(survey: Survey) -> Text {
   to_csv(["setup", "east", "north", "height", "zero_bearing", "markers"], survey.setups, setup => {
     [Text("{setup.number}")]
       + position_cells(setup.pose.station)
-      + [setup.pose.zero_bearing().to_fixed(5), setup.markers.join(" ")]
+      + [setup.pose.zero_bearing().to_fixed(5), setup.markers().join(" ")]
   })
 }
 

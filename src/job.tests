@@ -65,14 +65,19 @@ test "whenever a correction comes, it's as if the marker had been right all alon
   when: u8,
 ) {
   events = traverse(near_b(wrong.0, wrong.1))
+  corrected_after = 1 + Int(when) % (events.size - 1)
   var job = Job.new(0.02, [])
   for index, event in events {
     _ = job.add(event)
-    if index == 1 + Int(when) % (events.size - 1) { _ = job.correct("B", near_b(right.0, right.1)) }
+    if index == corrected_after { _ = job.correct("B", near_b(right.0, right.1)) }
   }
 
   expect job == Job.new(0.02, job.events)
-  all_along = Job.new(0.02, traverse(near_b(right.0, right.1))).survey
+
+  // An unused marker takes the correction's place, so that the records have the same numbers.
+  var right_events = traverse(near_b(right.0, right.1))
+  right_events.insert(corrected_after + 1, :marker(marker_at("C", marker_c)))
+  all_along = Job.new(0.02, right_events).survey
   expect job.survey.setups == all_along.setups
   for name in ["wall", "stair"] {
     expect job.survey.position_of(name) == all_along.position_of(name)

@@ -33,7 +33,7 @@ pub fn status(survey: Survey) -> Text {
   }
 
   for setup in survey.setups {
-    text += "Setup {setup.number}: {place(setup.pose.station)}, from {setup.markers.join(" ")}\n"
+    text += "Setup {setup.number}: {place(setup.pose.station)}, from {setup.markers().join(" ")}\n"
   }
 
   confirmed = survey.settled.count((_, point) => point.fate is :confirmed(_))

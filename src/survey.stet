@@ -4,7 +4,9 @@ import ./events { Event, Sighting }
 import ./geometry { Metres, Pose, Position, Reading, Reference, Tolerance, are_near, is_within }
 
 // One stand of the tripod. Setups are numbered from 1.
-pub data Setup { number: Size, pose: Pose, markers: List<Text> }
+pub data Setup { number: Size, pose: Pose, solved_by: Frozen<Check> }
+
+pub fn Setup.markers(self) -> List<Text> { @solved_by.sightings.map(each => copy each.marker) }
 
 // A check that found the instrument on this setup. Its points share it.
 pub type SetupCheck { pub readonly setup: Setup, pub readonly check: Check }
@@ -115,26 +117,47 @@ pub type Survey {
       and if point.fate is :confirmed(found) { identical(found.before.setup, latest.setup) }
   }
 
-  // No confirmed point rests on a check against coordinates that have been corrected.
-  claim every _, point in @settled {
-    if point.fate is :confirmed(found) {
-      are_up_to_date(found.before.check.sightings, @corrections)
-        and are_up_to_date(found.after.check.sightings, @corrections)
-    }
-  }
-
-  claim if @standing is :restarted(before) | :checked(before) {
-    are_up_to_date(before.check.sightings, @corrections)
-  }
-  claim are_up_to_date(@round.sightings, @corrections)
+  // A corrected marker is where its correction says.
   claim every name, position in @markers {
     if @corrections.get(name) is some(right) { position == right }
   }
 
-spec fn are_up_to_date(sightings: [MarkerSighting], corrections: Map<Text, Position>) -> Bool {
-  every sighting in sightings {
-    if corrections.get(sighting.marker) is some(right) { sighting.reference.position == right }
+  // Every check and every setup rests on its markers as they are now, promoted ones included.
+  claim every _, point in @settled {
+    if point.fate is :confirmed(found) {
+      are_up_to_date(found.before.check.sightings, @markers)
+        and are_up_to_date(found.after.check.sightings, @markers)
+    }
   }
+
+  claim if @standing is :restarted(before) | :checked(before) {
+    are_up_to_date(before.check.sightings, @markers)
+  }
+  claim are_up_to_date(@round.sightings, @markers)
+  claim every setup in @setups {
+    identical(setup.pose, setup.solved_by.pose)
+      and are_up_to_date(setup.solved_by.sightings, @markers)
+  }
+
+  // A confirmed point was measured from the setup that's listed under its number. Only the newest
+  // setup can still be refined, and that one has no points.
+  claim every _, point in @settled {
+    if point.fate is :confirmed(found) {
+      is_listed(found.before.setup, @setups)
+        and not (@round.has_solved_setup and found.before.setup.number == @setups.size)
+    }
+  }
+
+  claim if @standing.setup() is some(setup) { is_listed(setup, @setups) }
+
+spec fn are_up_to_date(sightings: [MarkerSighting], markers: Map<Text, Position?>) -> Bool {
+  every sighting in sightings {
+    markers.get(sighting.marker) is some(some(position)) and sighting.reference.position == position
+  }
+}
+
+spec fn is_listed(setup: Setup, setups: [Setup]) -> Bool {
+  1 <= setup.number <= setups.size and identical(setups[setup.number - 1], setup)
 }
 
 pub spec fn is_vouched_for(shot: Shot, found: Confirmation, tolerance: Metres) -> Bool {
@@ -200,6 +223,20 @@ spec fn only_settles(was: Survey, now: Survey) -> Bool {
     }
 }
 
+spec fn is_placed_by(event: Event, name: Text) -> Bool {
+  (event is :marker(marker) and marker.name == name) or (event is :promote(point) and point == name)
+}
+
+// Unless it's corrected, a marker is where it was entered, or just where its point is confirmed.
+spec fn Survey.place_for(self, name: Text, event: Event) -> Position? {
+  if @corrections.get(name) is some(right) { return right }
+  if event is :marker(marker) {
+    return Position { east: marker.east, north: marker.north, height: marker.height }
+  }
+
+  if (try @settled.get(name)).fate is :confirmed(found) { found.position } else { none }
+}
+
 // The operator says so, or a known marker isn't where the setup expects it.
 spec fn Survey.shows_a_move(self, event: Event) -> Bool {
   event is :moved
@@ -228,6 +265,15 @@ pub fn Survey.apply(edit self, event: Event) -> Report {
   // No point is ever lost or made up.
   claim every name: Text {
     @has_point(name) == ((old self).has_point(name) or (event is :point(new) and new.name == name))
+  }
+
+  // Only `marker` and `promote` place a marker, and once it has a position, it keeps it.
+  claim every name: Text {
+    if (old self).marker_position(name) is none and is_placed_by(event, name) {
+      @markers.has(name) and @marker_position(name) == (old self).place_for(name, event)
+    } else {
+      @markers.get(name) == (old @markers).get(name)
+    }
   }
 
   // A point starts to wait only when it's measured, and only if there's a check before it.
@@ -461,8 +507,7 @@ fn Survey.solve_setup(edit self, take check: Check, previous: Setup?) -> Finding
 
   is_refinement = @round.has_solved_setup
   if is_refinement { _ = @setups.pop() }
-  markers = check.sightings.map(sighting => copy sighting.marker)
-  setup = Setup { number: @setups.size + 1, pose: check.pose, markers }
+  setup = Setup { number: @setups.size + 1, pose: check.pose, solved_by: Frozen.of(check) }
   @setups.push(setup)
   @round.has_solved_setup = true
   @standing = :checked(Frozen.of(SetupCheck { setup, check }))
@@ -470,7 +515,7 @@ fn Survey.solve_setup(edit self, take check: Check, previous: Setup?) -> Finding
 }
 
 fn Survey.continue_setup(edit self, take passed: SetupCheck, is_further: Bool) -> Report {
-  proved require identical(@standing.setup(), passed.setup)
+  proved require identical(@standing.setup(), passed.setup) and not @round.has_solved_setup
   proved require passed.check.tolerance == @tolerance and passed.check.sightings == @round.sightings
   claim only_settles(old self, self)
 
@@ -483,8 +528,9 @@ fn Survey.continue_setup(edit self, take passed: SetupCheck, is_further: Bool) -
       invariant every _, point in @settled {
         if point.fate is :confirmed(found) {
           is_vouched_for(point.shot, found, @tolerance)
-            and are_up_to_date(found.before.check.sightings, @corrections)
-            and are_up_to_date(found.after.check.sightings, @corrections)
+            and are_up_to_date(found.before.check.sightings, @markers)
+            and are_up_to_date(found.after.check.sightings, @markers)
+            and is_listed(found.before.setup, @setups)
         }
       }
 

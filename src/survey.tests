@@ -80,7 +80,7 @@ test "a third marker refines a new setup, or puts it in doubt" {
   expect survey.standing is :in_doubt(_)
 
   expect survey.apply(first_stand.check("C", marker_c)).finding is some(:refined_setup(_))
-  expect survey.setups.map(setup => setup.markers.join(" ")) == ["A B C"]
+  expect survey.setups.map(setup => setup.markers().join(" ")) == ["A B C"]
 }
 
 test "a mistyped marker's name costs nothing" {

@@ -1,4 +1,6 @@
 // Decides, one event at a time, where the instrument stands and which points are confirmed.
+part survey_proofs
+
 import ./checks { Check, MarkerSighting, is_seen_in_place }
 import ./events { Event, Sighting }
 import ./geometry { Metres, Pose, Position, Reading, Reference, Tolerance, are_near, is_within }
@@ -237,19 +239,33 @@ spec fn Survey.place_for(self, name: Text, event: Event) -> Position? {
   if (try @settled.get(name)).fate is :confirmed(found) { found.position } else { none }
 }
 
-// The operator says so, or a known marker isn't where the setup expects it.
+// The operator says so, or a marker isn't where the setup expects it, or has no place to be.
 spec fn Survey.shows_a_move(self, event: Event) -> Bool {
   event is :moved
+    or (event is :check(sighting) and @markers.get(sighting.name) is some(none))
     or (event is :check(sighting)
       and @marker_position(sighting.name) is some(position)
       and @standing.setup() is some(setup)
       and not are_near(setup.pose.locate(sighting.reading), position, @tolerance))
 }
 
-// The marker is new to the check that's going on, and is out of place.
-spec fn Survey.fails_further_marker(self, sighting: Sighting) -> Bool {
-  @shows_a_move(:check(sighting))
-    and every earlier in @round.sightings { earlier.marker != sighting.name }
+// The marker is new to the check that's going on.
+spec fn Survey.is_further(self, sighting: Sighting) -> Bool {
+  every earlier in @round.sightings { earlier.marker != sighting.name }
+}
+
+// The point is waiting, or its check is still going on. Either way, its setup is still this one.
+spec fn Survey.is_at_stake(self, name: Text, setup: Setup) -> Bool {
+  (@awaiting.has(name) or @round.judged.has(name)) and identical(@standing.setup(), setup)
+}
+
+// A check goes on judging the same points, until it fails them.
+spec fn keeps_judging(was: Survey, now: Survey) -> Bool {
+  every name: Text {
+    if was.standing.setup() is some(setup) and was.is_at_stake(name, setup) {
+      now.is_at_stake(name, setup) or now.is_to_measure_again(name)
+    }
+  }
 }
 
 // A Survey's corrections are fixed from the start. To take in another, a Job makes a new Survey.
@@ -305,9 +321,23 @@ pub fn Survey.apply(edit self, event: Event) -> Report {
   }
 
   // Nor does it matter that the marker comes last, when the others have already passed the check.
-  claim if event is :check(new) and (old self).fails_further_marker(new) {
-    every name in old @round.judged { @is_to_measure_again(name) }
+  claim if event is :check(new) and (old self).is_further(new) {
+    keeps_judging(old self, self)
+      and if (old self).shows_a_move(event) {
+        every name in old @round.judged { @is_to_measure_again(name) }
+      }
   }
+
+  // Once its check is over, only measuring a point again changes it. A promotion ends the check, so
+  // no marker is left standing on a point that's withdrawn.
+  claim every name, point in old @settled {
+    identical(@settled.get(name), point)
+      or (event is :point(new) and new.name == name)
+      or (event is :check(_) and (old @round.judged).has(name) and only_settles(old self, self))
+  }
+
+  claim if event is :promote(_) { @round.judged.is_empty() }
+  claim every name in @round.judged { (old @round.judged).has(name) or (old @awaiting).has(name) }
 
   @event_count += 1
   match event {
@@ -386,9 +416,14 @@ fn Survey.sight_marker(edit self, sighting: Sighting) -> Report {
     every name, _ in old @awaiting { @is_to_measure_again(name) }
   }
 
-  claim if (old self).fails_further_marker(sighting) {
-    every name in old @round.judged { @is_to_measure_again(name) }
+  claim if (old self).is_further(sighting) {
+    keeps_judging(old self, self)
+      and if (old self).shows_a_move(:check(sighting)) {
+        every name in old @round.judged { @is_to_measure_again(name) }
+      }
   }
+
+  claim every name in @round.judged { (old @round.judged).has(name) or (old @awaiting).has(name) }
 
   if not @markers.has(sighting.name) { return Report { finding: :unknown_marker } }
 
@@ -409,6 +444,10 @@ fn Survey.sight_marker(edit self, sighting: Sighting) -> Report {
   has_held =
     previous is some(setup) and @round.sightings.all(each => each.fits(setup.pose, @tolerance))
   rejected = if has_held { 0 } else { @fail_check(is_further) }
+
+  // These two make the proof several times as quick.
+  prove if is_further { keeps_judging(old self, self) }
+  prove is_further == (old self).is_further(sighting)
 
   match checks.judge(@round.sightings, @tolerance) {
     :too_few_markers => Report { finding: @finding_so_far(latest, previous), rejected }
@@ -517,7 +556,8 @@ fn Survey.solve_setup(edit self, take check: Check, previous: Setup?) -> Finding
 fn Survey.continue_setup(edit self, take passed: SetupCheck, is_further: Bool) -> Report {
   proved require identical(@standing.setup(), passed.setup) and not @round.has_solved_setup
   proved require passed.check.tolerance == @tolerance and passed.check.sightings == @round.sightings
-  claim only_settles(old self, self)
+  claim only_settles(old self, self) and keeps_judging(old self, self)
+  claim every name in @round.judged { (old @round.judged).has(name) or (old @awaiting).has(name) }
 
   var report = Report { finding: :same_setup(passed.setup) }
   after = Frozen.of(passed)

@@ -1,0 +1,36 @@
+// Rules about several events in a row. Nothing calls these functions: their claims are the point.
+part of survey
+
+// One marker out of place costs a waiting point, however many markers the next check has and in
+// whatever order they come.
+pub fn fails_in_any_order(
+  take survey: Survey,
+  point: Text,
+  check: [Sighting],
+  out: Size,
+) -> ProofOnly<Bool> {
+  proved require survey.awaiting.has(point) and survey.round.sightings.is_empty()
+  proved require every i in 0..check.size {
+    every j in 0..i { check[i].name != check[j].name }
+  }
+
+  proved require out < check.size and survey.shows_a_move(:check(check[out]))
+  claim result
+
+  for index, sighting in check {
+    invariant every name: Text { survey.markers.get(name) == (old survey).markers.get(name) }
+    invariant survey.tolerance == (old survey).tolerance
+    invariant every seen in survey.round.sightings {
+      any i in 0..index { check[i].name == seen.marker }
+    }
+
+    invariant survey.is_to_measure_again(point)
+      or (index <= out
+        and (old survey).standing.setup() is some(setup)
+        and survey.is_at_stake(point, setup))
+
+    _ = survey.apply(:check(sighting))
+  }
+
+  proof_only(survey.is_to_measure_again(point))
+}

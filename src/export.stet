@@ -5,10 +5,10 @@ import system
 import ./geometry { Position }
 import ./survey { Doubt, Shot, Survey }
 
-data MapPoint { name: Text, position: Position, setup: Size, shot: Shot }
+pub data MapPoint { name: Text, position: Position, setup: Size, shot: Shot }
 
 // `doubt` is none if the point is still awaiting a check.
-data Errand { name: Text, doubt: Doubt?, shot: Shot }
+pub data Errand { name: Text, doubt: Doubt?, shot: Shot }
 
 pub data Lists { confirmed: List<MapPoint> = [], remeasure: List<Errand> = [] }
 

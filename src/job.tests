@@ -1,5 +1,6 @@
 import ./field {
-  at, first_stand, is_at, marker_a, marker_b, marker_c, marker_at, second_stand, stair, wall,
+  Tripod, at, first_stand, is_at, marker_a, marker_b, marker_c, marker_at, second_stand, stair,
+  wall,
 }
 
 // The first setup rests on A and B, and measures the wall. The second rests on the wall and A, and
@@ -81,6 +82,95 @@ test "whenever a correction comes, it's as if the marker had been right all alon
   expect job.survey.setups == all_along.setups
   for name in ["wall", "stair"] {
     expect job.survey.position_of(name) == all_along.position_of(name)
+  }
+}
+
+// A network has three entered markers, M0 to M2. Each leg is a setup that rests on two earlier
+// markers, and measures and promotes the next one.
+type Leg = (Int, Int)
+
+// They're spread round a ring, so that any two are well apart.
+fn network_place(number: Int) -> Position {
+  bearing = F64(137 * number).to_radians()
+  (east, north) =
+    ((60.0 * bearing.sin()).to_int_clamped(-60, 60), (60.0 * bearing.cos()).to_int_clamped(-60, 60))
+  at(Metres(1000 + east), Metres(2000 + north), Metres(3400 + number))
+}
+
+fn network(recorded: [Position], legs: [Leg]) -> List<Event> {
+  var events = List<Event>()
+  for number, position in recorded { events.push(:marker(marker_at("M{number}", position))) }
+  for index, leg in legs {
+    tripod = Tripod { station: at(Metres(990 + index), 2003, 3402), zero: F64(29 * index) }
+    round = [leg.0, leg.1].map(number => tripod.check("M{number}", network_place(number)))
+    name = "M{index + 3}"
+    events += round + [tripod.point(name, network_place(index + 3))] + round
+    events += [Event.promote(name), :moved]
+  }
+
+  events
+}
+
+fn is_near(found: Position?, truth: Position) -> Bool {
+  found is some(position) and geometry.distance(position, truth) < 0.005
+}
+
+test "a correction reaches the end of a traverse of twelve setups" {
+  truth = [0, 1, 2].map(number => network_place(number))
+  legs: List<Leg> = [(0, 1), (0, 3)] + List.filled_by(10, index => (index + 3, index + 4))
+
+  // This is half a metre across the line from M0, which no check here can see.
+  var job = Job.new(0.02, network([truth[0], at(1040.4657, 1957.1821, 3401), truth[2]], legs))
+  for number in 3..15 {
+    expect job.survey.position_of("M{number}") is some(found)
+      and not is_near(found, network_place(number))
+  }
+
+  expect job.correct("M1", truth[1])
+    is Recalculation { setups: 12, moved: 12, confirmed: 0, withdrawn: 0, .. }
+  for number in 3..15 {
+    expect is_near(job.survey.position_of("M{number}"), network_place(number))
+    expect job.survey.marker_position("M{number}") == job.survey.position_of("M{number}")
+  }
+}
+
+type Picks = List<(u8, u8)> where it.size <= 6
+type Entered = Int where 0 <= it <= 2
+
+test "in any network, a correction reaches all that depends on the marker, and nothing else" (
+  picks: Picks,
+  wrong: Entered,
+  error: (Millimetres, Millimetres, Millimetres),
+  when: u8,
+) {
+  var legs = List<Leg>(), depends = [0, 1, 2].map(number => number == wrong)
+  for pick in picks {
+    first = Int(pick.0) % depends.size
+    second = (first + 1 + Int(pick.1) % (depends.size - 1)) % depends.size
+    legs.push((first, second))
+    depends.push(depends[first] or depends[second])
+  }
+
+  truth = [0, 1, 2].map(number => network_place(number))
+  var recorded = copy truth
+  recorded[wrong].east += Metres.units(10 * error.0)
+  recorded[wrong].north += Metres.units(10 * error.1)
+  recorded[wrong].height += Metres.units(10 * error.2)
+  events = network(recorded, legs)
+  uncorrected = Job.new(0.02, events).survey
+
+  corrected_at = 3 + Int(when) % (events.size - 2)
+  var job = Job.new(0.02, copy events[..corrected_at])
+  _ = job.correct("M{wrong}", truth[wrong])
+  for event in events[corrected_at..] { _ = job.add(event) }
+
+  all_along = Job.new(0.02, network(truth, legs)).survey
+  expect job.survey.markers == all_along.markers
+  expect job.survey.setups.map(setup => setup.pose) == all_along.setups.map(setup => setup.pose)
+  for number in 3..depends.size {
+    found = job.survey.position_of("M{number}")
+    expect is_near(found, network_place(number)) and found == all_along.position_of("M{number}")
+    if not depends[number] { expect found == uncorrected.position_of("M{number}") }
   }
 }
 

@@ -37,6 +37,14 @@ test "a torn end is kept, and the next record goes after it" {
   expect open("site").job.events == site_markers() + [Event.restart, :moved]
 }
 
+test "a run seals the journal only where another has written" {
+  _ = new_journal()
+  var second = open("site")
+  for _ in 0..3 { _ = second.record(:moved) }
+  expect io.read_text("site/journal").lines().map(line => line == " ")
+    == [false, false, false, false, true, false, false, false]
+}
+
 test "an event that can't be saved doesn't change the job" {
   var journal = new_journal()
   Fs.free_bytes = 0

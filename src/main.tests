@@ -66,6 +66,49 @@ test "after a restart, a point isn't trusted until two markers have been sighted
   })
 }
 
+test "the operator is told when a third marker withdraws a point, and so is the export"
+    with scenarios {
+  with_job(() => {
+    lines = "marker C 80 200 50\n{check_a_and_b}check C 270 90 20.2 1.5\ncheck c 270 90 20 1.5\n"
+    expect record_lines(lines).stdout.lines()[3..] == [
+      "saved 10: The instrument hasn't moved. 1 point confirmed. Setup 1 continues.",
+      "saved 11: The markers disagree: C is off by 127.0 mm. 1 point to measure again. Sight them again, correct one, or start afresh with `moved`.",
+      "saved 12: There's no marker c, so this isn't used. Sight a known one.",
+    ]
+
+    expect record_lines("").stdout == "saved 13: Setup 1 failed a check, so sight two markers.\n"
+    expect run_command("site export out").stdout == "0 confirmed, 1 to measure again\n"
+    expect scenarios.read_file("out/remeasure.csv")
+      == "point,reason,note,record\nwall,the check after it failed,top course,6\n"
+
+    // It was C's coordinates that were wrong, so the wall needn't be measured again after all.
+    expect run_command("site correct C 79.8 200 50").stdout
+      == "saved 14: Recalculated 0 setups. 1 point newly confirmed.\n"
+  })
+}
+
+test "the tolerance that a job starts with is the one that its checks are held to" with scenarios {
+  (tolerance, distance, fits) = each(
+    ("", "30.02", true),
+    ("", "30.0201", false),
+    (" --tolerance 0.005", "30.005", true),
+    (" --tolerance 0.005", "30.0051", false),
+    (" --tolerance 0.1", "30.1", true),
+  )
+
+  scenarios.run(main, autostart: false, () => {
+    expect run_command("site init{tolerance}") == CommandResult {}
+    _ = record_lines(markers + check_a_and_b + wall + "check A 0 90 {distance} 1.5\n")
+    expect run_command("site status").stdout.ends_with(
+      if fits {
+        "1 awaiting a check, 0 to measure again\n"
+      } else {
+        "0 awaiting a check, 1 to measure again\n"
+      }
+    )
+  })
+}
+
 test "a line that's turned down is named, and the rest are saved" with scenarios {
   with_job(() => {
     result = record_lines("point P 400 90 10 1.5\n\nmarker A 1 2 3\nmoved\npoint P 1 90 10 1.5")
@@ -156,6 +199,20 @@ test "whatever fails, a correction reaches both setups or neither" with scenario
     check_all_or_nothing("site correct B 140 200 50.02", reads: ["site status"], ignored_files: [
       "site/journal",
     ])
+  })
+}
+
+test "a correction that withdraws a promoted point takes its dependent setup too" with scenarios {
+  with_traverse(() => {
+    expect run_command("site correct B 141 200 50").stdout
+      == "saved 17: Recalculated 0 setups. 2 points no longer confirmed.\n"
+    expect run_command("site status").stdout.lines()[3..] == [
+      "Marker wall: no longer confirmed",
+      "Points: 0 confirmed, 0 awaiting a check, 2 to measure again",
+    ]
+
+    expect record_lines("check wall 180 90 20 1.5\n").stdout.lines()[1]
+      == "saved 19: wall is a point that's no longer confirmed. Sight two other markers."
   })
 }
 

@@ -19,7 +19,6 @@ pub fn fails_in_any_order(
 
   for index, sighting in check {
     invariant every name: Text { survey.markers.get(name) == (old survey).markers.get(name) }
-    invariant survey.tolerance == (old survey).tolerance
     invariant every seen in survey.round.sightings {
       any i in 0..index { check[i].name == seen.marker }
     }

@@ -42,8 +42,9 @@
 - A correction means that the marker was wrong all along, so it can confirm or withdraw points and
   renumber setups. A marker that has physically moved needs a new name.
 - A promoted marker follows corrections to the markers behind it, and not later measurements of its
-  point. While that point isn't confirmed, sighting it fails a check. Correcting the marker itself
-  gives it fixed coordinates, and leaves the exported point as it was measured.
+  point. If a correction means that the point wasn't confirmed when it was promoted, sighting it
+  fails a check until it's promoted again. Correcting the marker itself gives it fixed coordinates,
+  and leaves the exported point as it was measured.
 - An export never replaces a folder, so an earlier one keeps the coordinates that it had.
 - The recorder stops if the disk fails.
 - Before a run adds to a journal that another wrote last, it adds a blank line. If the last record

@@ -186,3 +186,13 @@ test "a check is over at the next point, promotion, move or restart" {
   _ = survey.apply_all(first_stand.check_a_and_b() + [next] + with_c_out("C"))
   expect is_at(survey.position_of("wall"), wall)
 }
+
+test "a knock that a marker shows isn't solved from a sighting that came before it" {
+  var survey = with_wall_awaiting()
+  knocked = first_stand.twisted(0.06)  // This is 23 mm at A, and mostly across the line to B.
+  _ = survey.apply_all(first_stand.check_a_and_b())
+  expect survey.apply(knocked.check("A", marker_a)).finding is some(:misses(1, _))
+  expect survey.apply(knocked.check("A", marker_a)).finding is some(:misses(1, _))
+  expect survey.apply(knocked.check("B", marker_b)).finding is some(:new_setup(setup, _))
+    and is_at(setup.pose.station, knocked.station)
+}

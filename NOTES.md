@@ -30,6 +30,8 @@
 - A check takes the latest sighting of each marker since the last point, `moved` or restart. One
   marker out of place fails it at once, whether it's sighted first or last. If the markers then agree
   with each other, that's a new setup.
+- Sighting a marker again that was in place begins another pass over the check's markers. Those that
+  an earlier pass saw in place don't count toward the two that it takes to solve a move.
 - A check judges its points afresh at each further marker, until it fails or there's a point,
   `promote`, `moved` or restart. That can withdraw a point, but never brings one back. A marker that
   it has already seen in place withdraws nothing: if that's now out, the knock came after the check.

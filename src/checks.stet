@@ -48,7 +48,7 @@ fn are_apart(a: Position, b: Position, tolerance: Tolerance) -> Bool {
   not is_within(a, Position { ..b, height: a.height }, tolerance * spread_in_tolerances)
 }
 
-fn fix_a_direction(sightings: [MarkerSighting], tolerance: Tolerance) -> Bool {
+pub fn fix_a_direction(sightings: [MarkerSighting], tolerance: Tolerance) -> Bool {
   sightings.any(a => {
     sightings.any(b => are_apart(a.reference.position, b.reference.position, tolerance))
   })

@@ -63,6 +63,23 @@ data Round {
   sightings: List<MarkerSighting> = [],
   has_solved_setup: Bool = false,
   judged: List<Text> = [],  // the points that it has settled, which a further marker can withdraw
+  pass_start: Size = 0,  // the record at which the operator last began to go over its markers again
+}
+
+// To come back to a marker that this pass has already seen in place is to begin another pass.
+fn Round.begins_a_pass(self, marker: Str, setup: Setup, tolerance: Tolerance) -> Bool {
+  @sightings.any(earlier => {
+    earlier.marker == marker
+      and earlier.record >= @pass_start
+      and earlier.fits(setup.pose, tolerance)
+  })
+}
+
+// A marker that an earlier pass saw in place says nothing of where the instrument has gone since.
+fn Round.can_solve_move(self, from: Setup, tolerance: Tolerance) -> Bool {
+  fresh =
+    @sightings.filter(each => each.record >= @pass_start or not each.fits(from.pose, tolerance))
+  checks.fix_a_direction(fresh, tolerance)
 }
 
 pub type Survey {
@@ -436,11 +453,15 @@ fn Survey.sight_marker(edit self, sighting: Sighting) -> Report {
     else return Report { finding: :unconfirmed_marker, rejected: @fail_check(is_further) }
   reference = Reference { position, reading: sighting.reading }
   latest = MarkerSighting { record: @event_count, marker: sighting.name, reference }
+  previous = @standing.setup()
+  if previous is some(setup) and @round.begins_a_pass(latest.marker, setup, @tolerance) {
+    @round.pass_start = latest.record
+  }
+
   @round.sightings.retain(earlier => earlier.marker != latest.marker)
   @round.sightings.push(latest)
 
   // One marker that's out of place is enough to fail a check, though it takes two to pass one.
-  previous = @standing.setup()
   has_held =
     previous is some(setup) and @round.sightings.all(each => each.fits(setup.pose, @tolerance))
   rejected = if has_held { 0 } else { @fail_check(is_further) }
@@ -458,6 +479,10 @@ fn Survey.sight_marker(edit self, sighting: Sighting) -> Report {
     :passed(check) => {
       if previous is some(setup) and has_held and not @round.has_solved_setup {
         return @continue_setup(SetupCheck { setup, check }, is_further)
+      }
+
+      if previous is some(setup) and not has_held and not @round.can_solve_move(setup, @tolerance) {
+        return Report { finding: @finding_so_far(latest, previous), rejected }
       }
 
       Report { finding: @solve_setup(check, previous), rejected }

@@ -196,3 +196,18 @@ test "a knock that a marker shows isn't solved from a sighting that came before 
   expect survey.apply(knocked.check("B", marker_b)).finding is some(:new_setup(setup, _))
     and is_at(setup.pose.station, knocked.station)
 }
+
+test "but a marker that the knock left in place counts, once it's been sighted again" {
+  var survey = with_wall_awaiting()
+  knocked = first_stand.twisted(0.04)  // This is 16 mm at A, and 29 mm at B.
+  expect survey.apply_all(first_stand.check_a_and_b() + knocked.check_a_and_b()).finding
+      is some(:new_setup(setup, _))
+    and is_at(setup.pose.station, knocked.station)
+}
+
+test "a marker that's misread after a check needs only sighting again" {
+  var survey = with_wall_awaiting()
+  again = [first_stand.twisted(0.06).check("A", marker_a), first_stand.check("A", marker_a)]
+  expect survey.apply_all(first_stand.check_a_and_b() + again).finding is some(:same_setup(_))
+  expect survey.setups.size == 1
+}

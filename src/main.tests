@@ -176,6 +176,15 @@ test "a correction from another terminal reaches a recorder that's running" with
   })
 }
 
+test "a correction says what became of the points that were waiting" with scenarios {
+  with_job(() => {
+    expect run_command("site correct B 141 200 50").stdout
+      == "saved 7: Recalculated 0 setups. 1 point no longer awaiting a check, to measure again.\n"
+    expect run_command("site correct B 140 200 50").stdout
+      == "saved 8: Recalculated 1 setup. 1 point now awaiting a check.\n"
+  })
+}
+
 test "only a marker that exists can be corrected" with scenarios {
   with_job(() => {
     expect run_command("site correct C -1 -2 -3")

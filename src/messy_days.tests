@@ -8,6 +8,7 @@ import ./export
 import ./field { Tripod, at, marker_at }
 import ./geometry { Metres, Position }
 import ./job { Job }
+import ./messages
 
 const tolerance: Metres = 0.05
 
@@ -177,6 +178,35 @@ fn expect_same_lists(job: Job, model: Model) {
   expect job.survey.awaiting.keys().sorted() == model.waiting.keys().sorted()
 }
 
+type State = confirmed | waiting | to_measure
+
+fn Model.state_of(self, name: Text) -> State {
+  if @map.has(name) { :confirmed } else if @waiting.has(name) { :waiting } else { :to_measure }
+}
+
+table news_of(from: State, to: State, is_correction: Bool) -> Str {
+  _          | :confirmed  | false => "confirmed."
+  _          | :confirmed  | true  => "newly confirmed."
+  :confirmed | _           | true  => "no longer confirmed."
+  _          | :waiting    | _     => "now awaiting a check."
+  _          | :to_measure | false => "to measure again."
+  _          | :to_measure | true  => "no longer awaiting a check, to measure again."
+}
+
+// No point's fate changes without the operator being told. One that's measured has its own reply.
+fn expect_news(reply: Str, event: Event, was: Model, now: Model) {
+  var counts = Map<Text, Int>()
+  for name in was.measured {
+    (from, to) = (was.state_of(name), now.state_of(name))
+    if from == to or (event is :point(measured) and measured.name == name) { continue }
+    counts.increment(news_of(from, to, event is :correct(_)))
+  }
+
+  for news, count in counts {
+    expect reply.contains(" {count.with_noun("point", "points")} {news}")
+  }
+}
+
 fn unsteady(tripod: Tripod, name: Str, ground: Position, noise: Noise) -> Sighting {
   var reading = tripod.twisted(F64(2 * noise) / 3600.0).read(ground)
   reading.distance += Metres.units(10 * noise)
@@ -217,13 +247,16 @@ fn play(entered: [Mistake; 3], steps: [Step], noises: [Noise]) -> Job {
       }
     }
 
+    was = Model.of(entered, day)
     is_refused = job.refusal(event) is not none
-    expect is_refused == Model.of(entered, day).refuses(step)
+    expect is_refused == was.refuses(step)
     if is_refused { continue }
 
-    _ = job.add(event)
+    outcome = job.add(event)
     day.push(Done { step, lift, ground })
-    expect_same_lists(job, Model.of(entered, day))
+    now = Model.of(entered, day)
+    expect_same_lists(job, now)
+    expect_news(" " + messages.reply(event, outcome, job.survey), event, was, now)
   }
 
   job

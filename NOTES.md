@@ -42,7 +42,8 @@
 - A sighting of an unknown marker is saved and never used. A line that can't be read isn't saved, and
   nor is a last line with no newline, since its last number may have been cut short.
 - A correction means that the marker was wrong all along, so it can confirm or withdraw points and
-  renumber setups. A marker that has physically moved needs a new name.
+  renumber setups. It can also reject waiting points, or set rejected ones waiting again, and its
+  reply counts each of those. A marker that has physically moved needs a new name.
 - A promoted marker follows corrections to the markers behind it, and not later measurements of its
   point. If a correction means that the point wasn't confirmed when it was promoted, sighting it
   fails a check until it's promoted again. Correcting the marker itself gives it fixed coordinates,

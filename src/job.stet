@@ -83,6 +83,8 @@ pub data Recalculation {
   largest_move: Metres = 0,
   confirmed: Size = 0,  // points that weren't confirmed before
   withdrawn: Size = 0,  // points that are no longer confirmed
+  rejected: Size = 0,   // points that were waiting, and now have to be measured again
+  reprieved: Size = 0,  // points that had to be measured again, and are now waiting
 }
 
 pub type Outcome = applied(Report) | recalculated(Recalculation)
@@ -107,7 +109,11 @@ fn compare(was: Survey, now: Survey) -> Recalculation {
 
   for name in was.awaiting.keys() + was.settled.keys() {
     match (was.position_of(name), now.position_of(name)) {
-      (none, none) => {}
+      (none, none) => match (was.awaiting.has(name), now.awaiting.has(name)) {
+        (true, false) => changes.rejected += 1
+        (false, true) => changes.reprieved += 1
+        else => {}
+      }
       (none, some(_)) => changes.confirmed += 1
       (some(_), none) => changes.withdrawn += 1
       (some(from), some(to)) => if from != to {

@@ -116,6 +116,11 @@ fn describe_recalculation(changes: Recalculation) -> Text {
 
   if changes.confirmed > 0 { text += " {points(changes.confirmed)} newly confirmed." }
   if changes.withdrawn > 0 { text += " {points(changes.withdrawn)} no longer confirmed." }
+  if changes.rejected > 0 {
+    text += " {points(changes.rejected)} no longer awaiting a check, to measure again."
+  }
+
+  if changes.reprieved > 0 { text += " {points(changes.reprieved)} now awaiting a check." }
   text
 }
 

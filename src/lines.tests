@@ -33,3 +33,8 @@ test "a damaged line is read or refused, and never panics" (position: u8, new_by
   line[Int(position) % line.size] = new_byte
   _ = parse(line) catch _ { return }
 }
+
+test "lines that only a carriage return divides aren't taken for a note or a comment" {
+  first = each("point P 1 90 10 1.5", "# Tuesday")
+  expect parse("{first}\rmoved\rpoint Q 2 90 10 1.5\r") fails
+}

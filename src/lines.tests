@@ -38,3 +38,11 @@ test "lines that only a carriage return divides aren't taken for a note or a com
   first = each("point P 1 90 10 1.5", "# Tuesday")
   expect parse("{first}\rmoved\rpoint Q 2 90 10 1.5\r") fails
 }
+
+test "no control character but a tab lets one line swallow another" {
+  first = each("point P 1 90 10 1.5", "check A 1 90 10 1.5 by the gate", "moved", "promote P")
+  between = Char(u8(each(0..32)))
+  if between != '\t' {
+    expect parse("{first}{each("", " ")}{between}point Q 2 90 10 1.5") fails
+  }
+}

@@ -41,6 +41,7 @@
 - Only the latest measurement of a name counts, even if an earlier one was confirmed.
 - A sighting of an unknown marker is saved and never used. A line that can't be read isn't saved, and
   nor is a last line with no newline, since its last number may have been cut short.
+- A line ends in LF or CR LF. One with a carriage return or a form feed in the middle is refused whole.
 - A correction means that the marker was wrong all along, so it can confirm or withdraw points and
   renumber setups. It can also reject waiting points, or set rejected ones waiting again, and its
   reply counts each of those. A marker that has physically moved needs a new name.

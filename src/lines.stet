@@ -15,6 +15,7 @@ pub const help = """
 pub table Mistake   | text: Str {
   not_utf8          | "the line isn't UTF-8"
   cut_off           | "the input ended in the middle of the line"
+  run_together      | "there's a line break inside it, and only a newline ends a line"
   unknown_form      | "that isn't one of the forms that `help` lists"
   bad_name          | "a name can't have control characters"
   bad_note          | "a note can't have control characters"
@@ -28,6 +29,12 @@ pub type Request = nothing | help | record(Event)
 
 pub fn parse(line: [u8]) -> Request fails Mistake {
   text = line.utf8() else fail Mistake.not_utf8
+
+  // Whatever follows a carriage return would otherwise pass for a note or a comment.
+  if text.trim().bytes.any(byte => byte.is_space() and byte is not ' ' | '\t') {
+    fail Mistake.run_together
+  }
+
   if text.is_blank() or text.trim_start().starts_with("#") { return :nothing }
 
   words = text.words().list()

@@ -36,7 +36,7 @@ test "a damaged line is read or refused, and never panics" (position: u8, new_by
 
 test "lines that only a carriage return divides aren't taken for a note or a comment" {
   first = each("point P 1 90 10 1.5", "# Tuesday")
-  expect parse("{first}\rmoved\rpoint Q 2 90 10 1.5\r") fails
+  expect parse("{first}\rmoved\rpoint Q 2 90 10 1.5\r") fails :run_together
 }
 
 test "no control character but a tab lets one line swallow another" {

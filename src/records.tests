@@ -90,6 +90,17 @@ test "damage to any byte before the last record is refused" {
   expect read_all(contents) fails
 }
 
+test "a damaged record isn't taken for a torn one, though the last is damaged too" {
+  whole = journal_of(site_markers())
+  damaged = each(
+    whole.replace(`"B"`, `"b"`).replace(`"C"`, `"c"`),
+    whole.replace(`"B"`, `"b"`)[..whole.size - 20],
+    whole.replace(line_of(2, site_markers()[1]), line_of(2, site_markers()[1]).replace("\n", "*")),
+  )
+
+  expect read_all(damaged) fails Damage.missing_record(2, _)
+}
+
 test "a missing record, a newer version's record and another kind of file are each named" {
   expect read_all(journal_of([:moved]) + line_of(3, :moved)) fails Damage.missing_record(2, 3)
   newer = with_checksum(`{"number":1,"time":"2027-01-09T00:00:00Z","event":"levelled"}`)

@@ -84,10 +84,32 @@ test "a stale copy of a record isn't taken twice" {
 
 test "damage to any byte before the last record is refused" {
   var contents = journal_of(site_markers() + [Event.restart]).into_bytes()
-
-  // The newline before the last record counts as part of it.
-  contents[each(0..journal_of(site_markers()).size - 1)] ^= each(1, 0x20)
+  contents[each(0..journal_of(site_markers()).size)] ^= each(1, 0x20)
   expect read_all(contents) fails
+}
+
+// A record is only begun once the one before it is on the disk, so no crash explains such a loss.
+test "whatever the damage, no record is dropped while the start of a later one can be seen" (
+  hits: List<(u16, u8)>,
+  cut: u8,
+) {
+  events = site_markers() + [Event.moved, :restart]
+  whole = journal_of(events)
+  var contents = copy whole.bytes
+  for (at, byte) in hits { contents[Int(at) % contents.size] = byte }
+  contents.truncate(contents.size - Int(cut))
+
+  (kept, _) = read_all(contents) catch _ { return }
+  expect events.starts_with(kept)
+  for index in 0..events.size {
+    if contents.contains("\{\"number\":{index + 1},\"time\"") { expect kept.size >= index }
+  }
+}
+
+test "a note can't make a torn line look like a later record" {
+  note = `\{"number":9,"time" {"number":9,"time":`
+  line = line_of(1, :point(Sighting { name: "\{", reading: first_stand.read(wall), note }))
+  expect read_all(journal_of([]) + line[..line.size - 2]) == ([], [2])
 }
 
 test "a damaged record isn't taken for a torn one, though the last is damaged too" {

@@ -54,4 +54,5 @@
 - Before a run adds to a journal that another wrote last, it adds a blank line. If the last record
   reaches a new 4 KB block, it fills that block with spaces, and repeats the record after it.
 - A torn line in the journal stays there, unused, and each command warns of it. Damage to the last
-  record looks the same. Damage to an earlier one stops every command, and names the record.
+  record looks the same. Damage to an earlier one stops every command, and names the record, so long
+  as the number of some later record can still be read.

@@ -45,8 +45,9 @@ fn Site.run(edit self, run: Run) -> Bool {
   saved == 2
 }
 
-fn play(steps: [Step]) {
+fn play(steps: [Step], garbles_torn_writes: Bool = false) {
   var site = Site.new()
+  site.disk.garbles_torn_writes = garbles_torn_writes
   for step in steps {
     match step {
       :run(run) => _ = site.run(run)
@@ -105,6 +106,7 @@ test "a sync that succeeds doesn't save a record whose sync failed, but the seal
 
 test "whatever faults follow one another, what was saved is kept, and the job can go on" (
   steps: List<Step>,
+  garbles_torn_writes: Bool,
 ) {
-  play(steps)
+  play(steps, garbles_torn_writes)
 }

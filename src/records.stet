@@ -21,6 +21,9 @@ pub Record is Json { is_saved = true }
 // never acknowledged and has already been passed over.
 const torn_line_ending = "!\n"
 
+// A record's JSON begins like this. A name or a note can't, since its quotes are escaped.
+const record_start = `{"number":`
+
 // A disk saves a file in blocks of this size.
 const block_size = 4096
 
@@ -125,6 +128,10 @@ pub fn Cursor.read_on(edit self, rest: [u8]) -> List<Event> fails Damage {
     unread = following
   }
 
+  if shows_a_gap(unread, @record_count + 1) {
+    fail Damage.missing_record(@record_count + 1, @line_count + 1)
+  }
+
   @checksum = crc.crc32(@checksum, rest[..rest.size - unread.size])
   @has_torn_end = not unread.is_empty()
   events
@@ -146,9 +153,9 @@ fn Cursor.read_line(edit self, line: [u8]) -> Event? fails Damage {
   text = line.trim_start()
   if is_in_seal and (text.is_empty() or text == @last_record) { return none }
 
+  expected = @record_count + 1
   if checked_body(text) is some(body) {
     record = json.decode_saved<Record>(body) catch _ { fail Damage.unknown_record(@line_count) }
-    expected = @record_count + 1
     if record.number > expected { fail Damage.missing_record(expected, @line_count) }
     if record.number == expected {
       @record_count = expected
@@ -159,9 +166,22 @@ fn Cursor.read_line(edit self, line: [u8]) -> Event? fails Damage {
     }
   }
 
+  if shows_a_gap(text, expected) { fail Damage.missing_record(expected, @line_count) }
+
   // This is a torn line, or a stale copy of an earlier one that a power cut has left.
   @skipped_lines.push(@line_count)
   none
+}
+
+// A record is only begun once the one before it is on the disk. So even a scrap of a later record
+// shows that the expected one was saved, and wasn't torn by a crash.
+fn shows_a_gap(unreadable: [u8], expected: Int) -> Bool {
+  (_, some(starts)) = unreadable.cut_bytes(record_start) else return false
+  starts.split_bytes(record_start).any(start => {
+    start.cut_bytes(`,"time"`) is (digits, some(_))
+      and digits.parse_digits(10) is some(number)
+      and number > expected
+  })
 }
 
 // Returns what to add and sync before building on a journal that another run wrote last.

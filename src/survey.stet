@@ -104,7 +104,7 @@ pub type Survey {
   // No point is both waiting and settled.
   claim every name, _ in @awaiting { not @settled.has(name) }
 
-  // Points wait only behind a check that came before them and hasn't been followed by a failure.
+  // Points wait only behind a check that came before them.
   claim every _, shot in @awaiting {
     @standing is :restarted(before) | :checked(before)
       and every sighting in before.check.sightings { sighting.record < shot.record }
@@ -285,6 +285,18 @@ spec fn keeps_judging(was: Survey, now: Survey) -> Bool {
   }
 }
 
+// Points can be measured only behind the check that this very sighting completes, or behind the
+// same one as before, if nothing has cast doubt on it.
+spec fn is_rightly_ready(was: Survey, now: Survey, event: Event, report: Report) -> Bool {
+  if now.standing is :checked(latest) {
+    report.finding is not some(:markers_disagree(_, _))
+      and ((identical(was.standing, now.standing) and not was.shows_a_move(event))
+        or (event is :check(_)
+          and latest.check.sightings == now.round.sightings
+          and now.round.sightings.last()?.record == now.event_count))
+  }
+}
+
 // A Survey's corrections are fixed from the start. To take in another, a Job makes a new Survey.
 pub fn Survey.new(tolerance: Tolerance, take corrections: Map<Text, Position> = Map()) -> Survey {
   Survey { tolerance, corrections }
@@ -336,6 +348,14 @@ pub fn Survey.apply(edit self, event: Event) -> Report {
   claim if (old self).shows_a_move(event) {
     every name, _ in old @awaiting { @is_to_measure_again(name) }
   }
+
+  claim if result.finding is some(:markers_disagree(_, _)) {
+    every name, _ in old @awaiting { @is_to_measure_again(name) }
+  }
+
+  // Nor can a later point lean on a check from before the failure, or from before `moved`.
+  claim is_rightly_ready(old self, self, event, result)
+  claim if event is :moved { @round.sightings.is_empty() }
 
   // Nor does it matter that the marker comes last, when the others have already passed the check.
   claim if event is :check(new) and (old self).is_further(new) {
@@ -433,6 +453,11 @@ fn Survey.sight_marker(edit self, sighting: Sighting) -> Report {
     every name, _ in old @awaiting { @is_to_measure_again(name) }
   }
 
+  claim if result.finding is some(:markers_disagree(_, _)) {
+    every name, _ in old @awaiting { @is_to_measure_again(name) }
+  }
+
+  claim is_rightly_ready(old self, self, :check(sighting), result)
   claim if (old self).is_further(sighting) {
     keeps_judging(old self, self)
       and if (old self).shows_a_move(:check(sighting)) {
@@ -466,15 +491,18 @@ fn Survey.sight_marker(edit self, sighting: Sighting) -> Report {
     previous is some(setup) and @round.sightings.all(each => each.fits(setup.pose, @tolerance))
   rejected = if has_held { 0 } else { @fail_check(is_further) }
 
-  // These two make the proof several times as quick.
+  // These make the proof several times as quick.
+  prove @round.sightings.last()?.record == @event_count
+  prove not has_held or identical(@standing, old @standing)
   prove if is_further { keeps_judging(old self, self) }
   prove is_further == (old self).is_further(sighting)
 
   match checks.judge(@round.sightings, @tolerance) {
     :too_few_markers => Report { finding: @finding_so_far(latest, previous), rejected }
-    :markers_disagree(worst, miss) => Report {
-      finding: :markers_disagree(worst, miss),
-      rejected: rejected + @fail_check(is_further),
+    :markers_disagree(worst, miss) => {
+      lost = @fail_check(is_further)
+      prove every name, _ in old @awaiting { @is_to_measure_again(name) }
+      Report { finding: :markers_disagree(worst, miss), rejected: rejected + lost }
     }
     :passed(check) => {
       if previous is some(setup) and has_held and not @round.has_solved_setup {
@@ -501,6 +529,7 @@ fn Survey.finding_so_far(self, latest: MarkerSighting, previous: Setup?) -> Find
 // Returns how many points that cost.
 fn Survey.fail_check(edit self, is_further: Bool) -> Size {
   claim only_settles(old self, self) and @awaiting.is_empty() and @round.judged.is_empty()
+  claim @standing is :unknown | :in_doubt(_)
   claim every name, _ in old @awaiting { @is_to_measure_again(name) }
   claim if is_further {
     every name in old @round.judged { @is_to_measure_again(name) }
@@ -568,6 +597,7 @@ fn Survey.reject_awaiting(edit self, doubt: Doubt) -> Size {
 fn Survey.solve_setup(edit self, take check: Check, previous: Setup?) -> Finding {
   proved require @awaiting.is_empty() and @round.judged.is_empty()
   proved require check.tolerance == @tolerance and check.sightings == @round.sightings
+  claim @standing is :checked(latest) and latest.check.sightings == @round.sightings
 
   is_refinement = @round.has_solved_setup
   if is_refinement { _ = @setups.pop() }
@@ -581,6 +611,8 @@ fn Survey.solve_setup(edit self, take check: Check, previous: Setup?) -> Finding
 fn Survey.continue_setup(edit self, take passed: SetupCheck, is_further: Bool) -> Report {
   proved require identical(@standing.setup(), passed.setup) and not @round.has_solved_setup
   proved require passed.check.tolerance == @tolerance and passed.check.sightings == @round.sightings
+  claim result.finding is some(:same_setup(_))
+  claim @standing is :checked(latest) and latest.check.sightings == @round.sightings
   claim only_settles(old self, self) and keeps_judging(old self, self)
   claim every name in @round.judged { (old @round.judged).has(name) or (old @awaiting).has(name) }
 

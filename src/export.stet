@@ -17,10 +17,18 @@ spec fn is_listed(name: Text, confirmed: [MapPoint], remeasure: [Errand]) -> Boo
     or (any errand in remeasure { errand.name == name })
 }
 
+spec fn is_as_confirmed(point: MapPoint, survey: Survey) -> Bool {
+  survey.settled.get(point.name) is some(settled)
+    and settled.fate is :confirmed(found)
+    and point.position == found.position
+    and point.setup == found.before.setup.number
+    and point.shot == settled.shot
+}
+
 // Puts each point in one list, in the order that they were measured.
 pub fn lists(survey: Survey) -> Lists {
   // The map has just the confirmed points, each where it was confirmed.
-  claim every point in result.confirmed { survey.position_of(point.name) == point.position }
+  claim every point in result.confirmed { is_as_confirmed(point, survey) }
   claim every errand in result.remeasure {
     survey.has_point(errand.name) and survey.position_of(errand.name) is none
   }
@@ -28,6 +36,9 @@ pub fn lists(survey: Survey) -> Lists {
   claim every name: Text {
     if survey.has_point(name) { is_listed(name, result.confirmed, result.remeasure) }
   }
+
+  // So none is listed twice.
+  claim result.confirmed.size + result.remeasure.size == survey.settled.size + survey.awaiting.size
 
   var confirmed = List<MapPoint>(), remeasure = List<Errand>()
   for name, point in survey.settled {

@@ -331,6 +331,14 @@ pub fn Survey.apply(edit self, event: Event) -> Report {
         and old @standing is :checked(_))
   }
 
+  // Measuring a point again takes the old measurement off the map, and ends the check.
+  claim if event is :point(new) {
+    shot = Shot { record: @event_count, reading: new.reading, note: new.note }
+    @round.sightings.is_empty()
+      and (@awaiting.get(new.name) == shot
+        or (@is_to_measure_again(new.name) and @settled[new.name].shot == shot))
+  }
+
   // Checks are made of what was really sighted, and of where the markers are known to be.
   claim every seen in @round.sightings {
     (old @round.sightings).has(seen) or (event is :check(new) and @is_latest_sighting(seen, new))

@@ -11,6 +11,23 @@
 - **When is a check over?** Two markers pass it and confirm its points, but a further marker still
   belongs to it, and can withdraw them. So a tripod that's moved without `moved` costs those points,
   if the next marker sighted is a new one. Older journals are read by this rule too.
+- **Should a third marker bring back a distant point that the first two rejected?** Here it doesn't,
+  so the same three sightings can confirm that point in one order and reject it in another.
+- **Should a move take three markers to solve?** Two are enough here. So one that's misread across
+  the line to the other, or a knock between the two, can solve a setup where the tripod never stood.
+  Its points are still held to the next check, which may cost all of them.
+- **Is a line that can't be read a raw sighting?** Here it isn't: it's refused and not saved, even if
+  only its note is at fault, and it fails no check. The journal could keep such lines unused.
+- **Should a name that's used again displace a confirmed point?** Here it does at once, even if the
+  new measurement is never confirmed. The earlier one could stay on the map until then.
+- **Should correcting a promoted marker move its point?** Here the export keeps the point as it was
+  measured, so it and the marker of that name can differ.
+- **What should happen when the journal's end is lost?** A damaged last record, or an end that's
+  wiped or cut off, can't be told from a power cut, so the job goes on without it. That would take a
+  second copy to notice. Nor is there a command to salvage a journal that's damaged earlier on.
+- **Will it run on Linux before 5.6?** There, ext4 can show old data in a block whose sync failed.
+  On a simulated disk that does so, a kill, two failed syncs and a power cut left a journal that
+  wouldn't open. Ruling that out would take a new format.
 - **Is the map a local grid?** It's taken to be flat and at ground scale, with no allowance for a
   projection or the earth's curve. Markers in UTM would need a scale factor, most of all in the Andes.
 
@@ -41,7 +58,7 @@
 - Only the latest measurement of a name counts, even if an earlier one was confirmed.
 - A sighting of an unknown marker is saved and never used. A line that can't be read isn't saved, and
   nor is a last line with no newline, since its last number may have been cut short.
-- A line ends in LF or CR LF. One with a carriage return or a form feed in the middle is refused whole.
+- A line ends in LF or CR LF. One with a carriage return or a form feed inside it is refused whole.
 - A correction means that the marker was wrong all along, so it can confirm or withdraw points and
   renumber setups. It can also reject waiting points, or set rejected ones waiting again, and its
   reply counts each of those. A marker that has physically moved needs a new name.
@@ -49,6 +66,7 @@
   point. If a correction means that the point wasn't confirmed when it was promoted, sighting it
   fails a check until it's promoted again. Correcting the marker itself gives it fixed coordinates,
   and leaves the exported point as it was measured.
+- In the export, a name or a note that a spreadsheet could take for a formula gets a `'` in front.
 - An export never replaces a folder, so an earlier one keeps the coordinates that it had.
 - The recorder stops if the disk fails.
 - Before a run adds to a journal that another wrote last, it adds a blank line. If the last record

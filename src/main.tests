@@ -9,7 +9,7 @@ const markers = "marker A 100 230 50\nmarker B 140 200 50\n"
 const check_a_and_b = "check A 0 90 30 1.5\ncheck B 90 90 40 1.5\n"
 const wall = "point wall 180 90 10 1.5 top course\n"
 
-fn record_lines(input: Str) -> CommandResult { run_command("site record", input: input) }
+fn record_lines(input: [u8]) -> CommandResult { run_command("site record", input: input) }
 
 // Runs a scene on a job that has its markers and its first setup, with the wall awaiting a check.
 fn with_job(scene: fn()) {
@@ -120,6 +120,30 @@ test "a line that's turned down is named, and the rest are saved" with scenarios
       """
     expect result.stdout.lines()[1..]
       == ["saved 8: 1 point to measure again. Sight two markers to solve a setup."]
+  })
+}
+
+fn latin_1(text: Str) -> List<u8> { text.char_list().map(char => u8(Int(char))) }
+
+test "a point whose note is in Latin-1 is saved and exported" with scenarios {
+  with_job(() => {
+    lines = "{check_a_and_b}point wall 180 90 10 1.5 andén 3\n{check_a_and_b}"
+    expect record_lines(latin_1(lines)).exit_code == 0
+    expect run_command("site export out").stdout == "1 confirmed, 0 to measure again\n"
+    expect scenarios.read_file("out/confirmed.csv") == """
+      point,east,north,height,note,setup,record
+      wall,100.0000,190.0000,50.0000,and\\xE9n 3,1,10
+
+      """
+  })
+}
+
+test "a marker that's out of place fails its check, though its note is in Latin-1" with scenarios {
+  with_job(() => {
+    lines = "marker C 100 170 50\ncheck C 180 90 30.5 1.5 peña\n{check_a_and_b}"
+    expect record_lines(latin_1(lines)).stdout.lines()[2]
+      == "saved 9: C doesn't fit setup 1, off by 500.0 mm. 1 point to measure again. Sight another."
+    expect run_command("site export out").stdout == "0 confirmed, 1 to measure again\n"
   })
 }
 

@@ -46,3 +46,103 @@ test "no control character but a tab lets one line swallow another" {
     expect parse("{first}{each("", " ")}{between}point Q 2 90 10 1.5") fails
   }
 }
+
+type Accent = u8 where it >= 0xa0
+type Unaccented = u8 where 0x20 <= it < 0x7f
+type Letter = accent(Accent) | unaccented(Unaccented)
+
+fn without_note(request: Request) -> Request {
+  match request {
+    :record(:point(sighting)) => :record(:point(Sighting { ..sighting, note: "" }))
+    :record(:check(sighting)) => :record(:check(Sighting { ..sighting, note: "" }))
+    else => request
+  }
+}
+
+test "a sighting is the same whether its note is in UTF-8 or Latin-1" (note: List<Letter>) {
+  bare = "{each("point", "check")} C 180 90 30.5 1.5 "
+  var in_latin_1 = copy bare.bytes, in_utf8 = copy bare
+  for letter in note {
+    byte: u8 = match letter {
+      :accent(accent) => accent
+      :unaccented(unaccented) => unaccented
+    }
+
+    in_latin_1.push(byte)
+    in_utf8.push_char(Char(byte))
+  }
+
+  expect without_note(parse(in_utf8)) == parse(bare)
+  expect without_note(parse(in_latin_1)) == parse(bare)
+}
+
+type Outcome = read(Request) | refused(Mistake)
+
+fn outcome_of(line: [u8]) -> Outcome {
+  request = parse(line) catch mistake { return :refused(mistake) }
+  :read(request)
+}
+
+// A slow model. A byte is part of valid UTF-8 if any stretch of the line that includes it is valid.
+fn spelled_out(line: [u8]) -> List<u8> {
+  digits = "0123456789ABCDEF".bytes
+  var spelled = List<u8>()
+  for at, byte in line {
+    var is_valid = false
+    for start in max(at - 3, 0)..=at {
+      for end in at + 1..=min(at + 4, line.size) {
+        if line[start..end].utf8() is not none { is_valid = true }
+      }
+    }
+
+    if is_valid {
+      spelled.push(byte)
+    } else {
+      spelled += ['\\', 'x', digits[byte / 16], digits[byte % 16]]
+    }
+  }
+
+  spelled
+}
+
+type Piece = byte(u8) | accent(Accent) | character(Char) | cut_short(Char)
+
+test "anywhere in any line, a byte that isn't UTF-8 reads as if it had been spelled out" (
+  pieces: List<Piece>,
+) {
+  middle = pieces.flat_map(piece => match piece {
+    :byte(byte) => [byte]
+    :accent(accent) => [u8(accent)]
+    :character(char) => copy "{char}".bytes
+    :cut_short(char) => copy "{char}".bytes[..char.utf8_size() - 1]
+  })
+
+  (start, end) = each(
+    ("point P 1 90 10 1.5 ", ""),
+    ("check ", " 1 90 10 1.5"),
+    ("point P 1 90 1", " 1.5"),
+    ("marker ", " 1 2 3"),
+    ("correct ", " 1 2 3"),
+    ("promote ", ""),
+    ("#", ""),
+    ("", ""),
+  )
+
+  line = concat([start, middle, end])
+  expect outcome_of(line) == outcome_of(spelled_out(line))
+}
+
+fn note_of(bytes: [u8]) -> Text {
+  :record(:point(sighting)) =
+    parse(concat(["point P 1 90 10 1.5 ", bytes])) else panic("it's a point")
+  sighting.note
+}
+
+test note_of {
+  [0xc3, 0xa9, 0xe9, 0xc3, 0xa9] => `é\xE9é`
+  [0xe2, 0x82, ' ', 0xe2, 0x82]  => `\xE2\x82 \xE2\x82`  // cut short
+  [0xc0, 0x8a]                   => `\xC0\x8A`           // an overlong newline
+  [0xed, 0xa0, 0x80]             => `\xED\xA0\x80`       // a surrogate
+  [0xf4, 0x90, 0x80, 0x80]       => `\xF4\x90\x80\x80`   // beyond Unicode
+  [0xf0, 0x9f, 0x93, 0x90, 0x85] => `📐\x85`
+}

@@ -16,8 +16,8 @@
 - **Should a move take three markers to solve?** Two are enough here. So one that's misread across
   the line to the other, or a knock between the two, can solve a setup where the tripod never stood.
   Its points are still held to the next check, which may cost all of them.
-- **Is a line that can't be read a raw sighting?** Here it isn't: it's refused and not saved, even if
-  only its note is at fault, and it fails no check. The journal could keep such lines unused.
+- **Is a line that can't be read a raw sighting?** Here it isn't: it's refused and not saved, even for
+  a control character in its note, and it fails no check. The journal could keep such lines unused.
 - **Should a name that's used again displace a confirmed point?** Here it does at once, even if the
   new measurement is never confirmed. The earlier one could stay on the map until then.
 - **Should correcting a promoted marker move its point?** Here the export keeps the point as it was
@@ -38,6 +38,7 @@
 3. After a restart, no new point is trusted until fresh marker sightings say where the instrument is.
 4. When I correct a marker, all the coordinates that depend on it change together, or none does.
 5. Every point that I measured is either on the map or on the list to measure again, and never both.
+6. A sighting is saved and judged the same whether its note is in UTF-8 or Latin-1.
 
 ## Other rules that a user would notice
 - The tolerance is a straight distance in three dimensions. It's 20 mm unless `init` sets it, and is
@@ -59,6 +60,8 @@
 - A sighting of an unknown marker is saved and never used. A line that can't be read isn't saved, and
   nor is a last line with no newline, since its last number may have been cut short.
 - A line ends in LF or CR LF. One with a carriage return or a form feed inside it is refused whole.
+- A name is compared as it was read, so `peña` in UTF-8 and `pe\xF1a` from Latin-1 are two names. To
+  `correct` the second on the command line, spell it out as `status` shows it.
 - A correction means that the marker was wrong all along, so it can confirm or withdraw points and
   renumber setups. It can also reject waiting points, or set rejected ones waiting again, and its
   reply counts each of those. A marker that has physically moved needs a new name.

@@ -13,7 +13,6 @@ pub const help = """
     """
 
 pub table Mistake   | text: Str {
-  not_utf8          | "the line isn't UTF-8"
   cut_off           | "the input ended in the middle of the line"
   run_together      | "there's a line break inside it, and only a newline ends a line"
   unknown_form      | "that isn't one of the forms that `help` lists"
@@ -27,8 +26,25 @@ pub table Mistake   | text: Str {
 
 pub type Request = nothing | help | record(Event)
 
+// Spells out each byte that isn't part of valid UTF-8, as in \xE9. That loses nothing, and needs no
+// guess at the encoding.
+fn decode(line: [u8]) -> Text {
+  var text = "", at = 0
+  while at < line.size {
+    if line.decode_char(at) is some((char, size)) {
+      text.push_char(char)
+      at += size
+    } else {
+      text.add("\\x{Int(line[at]).hex(2).upper_ascii()}")
+      at += 1
+    }
+  }
+
+  text
+}
+
 pub fn parse(line: [u8]) -> Request fails Mistake {
-  text = line.utf8() else fail Mistake.not_utf8
+  text = decode(line)
 
   // Whatever follows a carriage return would otherwise pass for a note or a comment.
   if text.trim().bytes.any(byte => byte.is_space() and byte is not ' ' | '\t') {

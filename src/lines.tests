@@ -16,7 +16,7 @@ test "each form of line" {
 }
 
 test "each mistake" {
-  expect parse([0xff]) fails :not_utf8
+  expect parse([0xff]) fails :unknown_form
   expect parse(
     each("restart", "moved 1", "point", "point P 1 90 10", "marker A 1 2")
   ) fails :unknown_form

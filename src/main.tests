@@ -87,6 +87,21 @@ test "the operator is told when a third marker withdraws a point, and so is the 
   })
 }
 
+fn disagreement(record: Int, finding: Str) -> Text {
+  advice = "Sight them again, correct one, or start afresh with `moved`."
+  "saved {record}: The markers disagree{finding} {advice}"
+}
+
+test "when two markers disagree, the one that's named is the one that doesn't fit the setup"
+    with scenarios {
+  with_job(() => {
+    expect record_lines("check A 0 90 30 1.5\ncheck B 90 90 40 2\n").stdout.lines()[1..] == [
+      "saved 8: A fits setup 1, off by 0.0 mm. Sight another.",
+      disagreement(9, ": B doesn't fit setup 1, off by 500.0 mm. 1 point to measure again."),
+    ]
+  })
+}
+
 test "the tolerance that a job starts with is the one that its checks are held to" with scenarios {
   (tolerance, distance, fits) = each(
     ("", "30.02", true),

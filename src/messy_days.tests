@@ -207,6 +207,21 @@ fn expect_news(reply: Str, event: Event, was: Model, now: Model) {
   }
 }
 
+// The noise breaks any tie, so this takes any of the markers that are farthest out.
+fn expect_blame(reply: Str, model: Model) {
+  lifts = model.seen.values()
+  if lifts.min() == lifts.max() { return }
+  if model.setup is some(setup) and lifts.has(setup) {
+    farthest = lifts.map(lift => (lift - setup).abs()).max()
+    expect model.seen.any((place, lift) => {
+      (lift - setup).abs() == farthest
+        and reply.starts_with("The markers disagree: {place.name} doesn't fit setup ")
+    })
+  } else {
+    expect reply.starts_with("The markers disagree, by up to ")
+  }
+}
+
 fn unsteady(tripod: Tripod, name: Str, ground: Position, noise: Noise) -> Sighting {
   var reading = tripod.twisted(F64(2 * noise) / 3600.0).read(ground)
   reading.distance += Metres.units(10 * noise)
@@ -256,7 +271,11 @@ fn play(entered: [Mistake; 3], steps: [Step], noises: [Noise]) -> Job {
     day.push(Done { step, lift, ground })
     now = Model.of(entered, day)
     expect_same_lists(job, now)
-    expect_news(" " + messages.reply(event, outcome, job.survey), event, was, now)
+    reply = messages.reply(event, outcome, job.survey)
+    expect_news(" " + reply, event, was, now)
+    if step is :sight(place) and now.markers.get(place) is some(some(_)) {
+      expect_blame(reply, now)
+    }
   }
 
   job

@@ -266,6 +266,24 @@ spec fn Survey.shows_a_move(self, event: Event) -> Bool {
       and not are_near(setup.pose.locate(sighting.reading), position, @tolerance))
 }
 
+// The check has sighted the marker, and the setup doesn't put it where it's known to be.
+spec fn Survey.shows_out(self, marker: Text, setup: Setup) -> Bool {
+  (any seen in @round.sightings { seen.marker == marker }) and every seen in @round.sightings {
+    if seen.marker == marker { not is_seen_in_place(seen, setup.pose, @tolerance) }
+  }
+}
+
+// A marker is named as out of place only if the setup that the instrument was last on shows it so.
+spec fn is_rightly_blamed(was: Survey, now: Survey, sighting: Sighting, report: Report) -> Bool {
+  match report.finding {
+    some(:misses(_, _)) =>
+      was.standing.setup() is some(setup) and now.shows_out(sighting.name, setup)
+    some(:markers_disagree(worst, _)) =>
+      was.standing.setup() is some(setup) and now.shows_out(worst, setup)
+    else => true
+  }
+}
+
 // The marker is new to the check that's going on.
 spec fn Survey.is_further(self, sighting: Sighting) -> Bool {
   every earlier in @round.sightings { earlier.marker != sighting.name }
@@ -381,6 +399,9 @@ pub fn Survey.apply(edit self, event: Event) -> Report {
       or (event is :check(_) and (old @round.judged).has(name) and only_settles(old self, self))
   }
 
+  // A good marker never gets the blame.
+  claim if event is :check(new) { is_rightly_blamed(old self, self, new, result) }
+
   claim if event is :promote(_) { @round.judged.is_empty() }
   claim every name in @round.judged { (old @round.judged).has(name) or (old @awaiting).has(name) }
 
@@ -466,6 +487,7 @@ fn Survey.sight_marker(edit self, sighting: Sighting) -> Report {
   }
 
   claim is_rightly_ready(old self, self, :check(sighting), result)
+  claim is_rightly_blamed(old self, self, sighting, result)
   claim if (old self).is_further(sighting) {
     keeps_judging(old self, self)
       and if (old self).shows_a_move(:check(sighting)) {

@@ -39,6 +39,7 @@
 4. When I correct a marker, all the coordinates that depend on it change together, or none does.
 5. Every point that I measured is either on the map or on the list to measure again, and never both.
 6. A sighting is saved and judged the same whether its note is in UTF-8 or Latin-1.
+7. A marker that my setup shows in place is never named as the one that's out.
 
 ## Other rules that a user would notice
 - The tolerance is a straight distance in three dimensions. It's 20 mm unless `init` sets it, and is
@@ -53,6 +54,9 @@
 - A check judges its points afresh at each further marker, until it fails or there's a point,
   `promote`, `moved` or restart. That can withdraw a point, but never brings one back. A marker that
   it has already seen in place withdraws nothing: if that's now out, the knock came after the check.
+- When markers disagree, two that are out by the same distance to 0.1 mm are tied. After `moved`
+  there's no setup to judge them by. A reply that names none gives the largest miss from the
+  instrument's position that fits them all best.
 - A setup's position comes from the check that solved it. Later checks only confirm it.
 - A point with no check before it is saved, and listed to measure again. So is one that's still
   waiting at an export, though a later check can confirm that one.

@@ -29,7 +29,9 @@ pub spec fn is_seen_in_place(sighting: MarkerSighting, pose: Pose, tolerance: Me
   are_near(pose.locate(sighting.reference.reading), sighting.reference.position, tolerance)
 }
 
-pub type Verdict = too_few_markers | markers_disagree(worst: Text, miss: Metres) | passed(Check)
+// `miss` is the largest under the pose that fits them best. That pose shares an error among the
+// markers, so it can't say which one is wrong.
+pub type Verdict = too_few_markers | markers_disagree(miss: Metres) | passed(Check)
 
 pub fn MarkerSighting.fits(self, pose: Pose, tolerance: Tolerance) -> Bool {
   claim result == is_seen_in_place(self, pose, tolerance)
@@ -69,6 +71,6 @@ pub fn judge(sightings: [MarkerSighting], tolerance: Tolerance) -> Verdict {
     return :passed(Check { sightings: copy sightings, pose, tolerance })
   }
 
-  worst = sightings.max_by(sighting => sighting.miss(pose)) else panic("there are two or more")
-  :markers_disagree(worst.marker, worst.miss(pose))
+  misses = sightings.map(sighting => sighting.miss(pose))
+  :markers_disagree(misses.max() else panic("there are two or more"))
 }

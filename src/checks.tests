@@ -31,15 +31,15 @@ test "two markers share an error in the distance between them" {
   a = in_place("A", at(0, 0, 100))
   expect judge([a, misplaced("B", at(60.039, 0, 103), at(60, 0, 103))], 0.02) is :passed(_)
   expect judge([a, misplaced("B", at(60.041, 0, 103), at(60, 0, 103))], 0.02)
-    is :markers_disagree(_, _)
+    is :markers_disagree(_)
 }
 
-test "a third marker shows which one is wrong" {
+test "three markers share an error in one's height" {
   sightings = [
     in_place("A", at(0, 0, 100)),
     misplaced("B", at(60, 0, 103.3), at(60, 0, 103)),
     in_place("C", at(30, 50, 98)),
   ]
 
-  expect judge(sightings, 0.02) is :markers_disagree("B", miss) and 0.199 < miss < 0.201
+  expect judge(sightings, 0.02) is :markers_disagree(miss) and 0.199 < miss < 0.201
 }

@@ -72,7 +72,7 @@ test "the operator is told when a third marker withdraws a point, and so is the 
     lines = "marker C 80 200 50\n{check_a_and_b}check C 270 90 20.2 1.5\ncheck c 270 90 20 1.5\n"
     expect record_lines(lines).stdout.lines()[3..] == [
       "saved 10: The instrument hasn't moved. 1 point confirmed. Setup 1 continues.",
-      "saved 11: The markers disagree: C is off by 127.0 mm. 1 point to measure again. Sight them again, correct one, or start afresh with `moved`.",
+      "saved 11: The markers disagree: C doesn't fit setup 1, off by 200.0 mm. 1 point to measure again. Sight them again, correct one, or start afresh with `moved`.",
       "saved 12: There's no marker c, so this isn't used. Sight a known one.",
     ]
 
@@ -99,6 +99,55 @@ test "when two markers disagree, the one that's named is the one that doesn't fi
       "saved 8: A fits setup 1, off by 0.0 mm. Sight another.",
       disagreement(9, ": B doesn't fit setup 1, off by 500.0 mm. 1 point to measure again."),
     ]
+  })
+}
+
+test "a day of misread markers names one only when the setup has another in place" with scenarios {
+  wall_again = "point wall 180 90 10 1.5 andén 3\n"
+  scenarios.run(main, autostart: false, () => {
+    expect run_command("site init") == CommandResult {}
+    expect record_lines(markers + "marker C 100 170 50\n").exit_code == 0
+
+    // There's no setup to judge by.
+    misread = "check A 0 90 30 1.5\ncheck B 90 90 40 2\n"
+    expect record_lines(misread + "check B 90 90 40 1.5\n" + wall_again).stdout.lines()[2..] == [
+      disagreement(7, ", by up to 250.0 mm."),
+      "saved 8: Solved setup 1 at E 100.0000 N 200.0000 H 51.5000. Measure points.",
+      "saved 9: wall is awaiting a check.",
+      "1 point awaiting a check.",
+    ]
+
+    expect record_lines(misread).stdout.lines()[2..]
+      == [disagreement(12, ": B doesn't fit setup 1, off by 500.0 mm. 1 point to measure again.")]
+
+    // The third marker is out across the line of sight.
+    turned = check_a_and_b + wall_again + check_a_and_b + "check C 180.2 90 30 1.5\n"
+    expect record_lines(turned).stdout.lines()[5..] == [
+      "saved 18: The instrument hasn't moved. 1 point confirmed. Setup 1 continues.",
+      disagreement(19, ": C doesn't fit setup 1, off by 104.7 mm. 1 point to measure again."),
+    ]
+
+    // None is in place until B is sighted, and at the end A ties with C.
+    both_out = "check C 180 90 30.3 1.5\ncheck A 0 90 30.1 1.5\n"
+    expect record_lines(both_out + "check B 90 90 40 1.5\ncheck A 0 90 30.3 1.5\n").stdout
+        .lines()[1..]
+      == [
+        "saved 21: C doesn't fit setup 1, off by 300.0 mm. Sight another.",
+        disagreement(22, ", by up to 200.0 mm."),
+        disagreement(23, ": C doesn't fit setup 1, off by 300.0 mm."),
+        disagreement(24, ": A doesn't fit setup 1, off by 300.0 mm."),
+      ]
+  })
+}
+
+test "a setup that was solved from a wrong marker makes a good one look out" with scenarios {
+  scenarios.run(main, autostart: false, () => {
+    expect run_command("site init") == CommandResult {}
+
+    // B is entered half a metre across the line from A, which turns the setup.
+    entered = "marker A 100 230 50\nmarker B 140.3 200.4 50\nmarker C 100 170 50\n"
+    expect record_lines(entered + check_a_and_b + "check C 180 90 30 1.5\n").stdout
+      .contains("saved 7: The markers disagree: C doesn't fit setup 1, off by ")
   })
 }
 

@@ -2,7 +2,7 @@
 import ./events { Event }
 import ./geometry { Metres, Position }
 import ./job { Outcome, Recalculation }
-import ./survey { Finding, Report, Setup, Survey }
+import ./survey { Finding, Report, Setup, Survey, Suspect }
 
 // Says in one line what an event did. `survey` is as the event left it.
 pub fn reply(event: Event, outcome: Outcome, survey: Survey) -> Text {
@@ -82,10 +82,9 @@ fn describe_finding(name: Str, finding: Finding, tally_of_points: [Text]) -> Lis
       ("{name} is a point that's no longer confirmed.", "Sight two other markers.")
     :too_few_markers => ("{name} is sighted.", "Sight another marker, well apart from it.")
     :fits(setup, miss) => ("{name} fits setup {setup}, off by {length(miss)}.", "Sight another.")
-    :misses(setup, miss) =>
-      ("{name} doesn't fit setup {setup}, off by {length(miss)}.", "Sight another.")
-    :markers_disagree(worst, miss) => (
-      "The markers disagree: {worst} is off by {length(miss)}.",
+    :misses(setup, miss) => (describe_miss(name, setup, miss), "Sight another.")
+    :markers_disagree(suspect, miss) => (
+      describe_disagreement(suspect, miss),
       "Sight them again, correct one, or start afresh with `moved`.",
     )
     :same_setup(setup) => ("The instrument hasn't moved.", "Setup {setup.number} continues.")
@@ -98,6 +97,15 @@ fn describe_finding(name: Str, finding: Finding, tally_of_points: [Text]) -> Lis
   }
 
   [found] + tally_of_points + [advice]
+}
+
+fn describe_miss(marker: Str, setup: Size, miss: Metres) -> Text {
+  "{marker} doesn't fit setup {setup}, off by {length(miss)}."
+}
+
+fn describe_disagreement(suspect: Suspect?, miss: Metres) -> Text {
+  named = suspect else return "The markers disagree, by up to {length(miss)}."
+  "The markers disagree: {describe_miss(named.marker, named.setup, named.miss)}"
 }
 
 fn describe_setup(setup: Setup) -> Text { "setup {setup.number} at {place(setup.pose.station)}" }

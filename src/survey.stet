@@ -38,6 +38,9 @@ pub type Standing =
   | restarted(Frozen<SetupCheck>)  // This is the check before the points that are waiting.
   | checked(Frozen<SetupCheck>)    // This is the check before the next point.
 
+// Of markers that disagree, the one that a setup puts farthest out of place.
+pub data Suspect { marker: Text, setup: Size, miss: Metres }
+
 // What a marker's sighting showed. A `miss` is a distance from where a marker should be.
 pub type Finding =
   | unknown_marker
@@ -45,7 +48,7 @@ pub type Finding =
   | too_few_markers
   | fits(setup: Size, miss: Metres)
   | misses(setup: Size, miss: Metres)
-  | markers_disagree(worst: Text, miss: Metres)
+  | markers_disagree(Suspect?, miss: Metres)
   | same_setup(Setup)
   | new_setup(Setup, previous: Setup?)
   | refined_setup(Setup)
@@ -114,6 +117,13 @@ pub type Survey {
   claim every _, shot in @awaiting { shot.record <= @last_point }
   claim every _, point in @settled { point.shot.record <= @last_point }
   claim every sighting in @round.sightings { sighting.record > @last_point }
+
+  // It has just one sighting of each marker.
+  claim every a in @round.sightings {
+    every b in @round.sightings {
+      if a.marker == b.marker { a == b }
+    }
+  }
 
   claim if @standing is :restarted(before) | :checked(before) {
     before.check.tolerance == @tolerance
@@ -278,8 +288,8 @@ spec fn is_rightly_blamed(was: Survey, now: Survey, sighting: Sighting, report: 
   match report.finding {
     some(:misses(_, _)) =>
       was.standing.setup() is some(setup) and now.shows_out(sighting.name, setup)
-    some(:markers_disagree(worst, _)) =>
-      was.standing.setup() is some(setup) and now.shows_out(worst, setup)
+    some(:markers_disagree(some(suspect), _)) =>
+      was.standing.setup() is some(setup) and now.shows_out(suspect.marker, setup)
     else => true
   }
 }
@@ -529,10 +539,10 @@ fn Survey.sight_marker(edit self, sighting: Sighting) -> Report {
 
   match checks.judge(@round.sightings, @tolerance) {
     :too_few_markers => Report { finding: @finding_so_far(latest, previous), rejected }
-    :markers_disagree(worst, miss) => {
+    :markers_disagree(miss) => {
       lost = @fail_check(is_further)
       prove every name, _ in old @awaiting { @is_to_measure_again(name) }
-      Report { finding: :markers_disagree(worst, miss), rejected: rejected + lost }
+      Report { finding: :markers_disagree(@suspect(previous), miss), rejected: rejected + lost }
     }
     :passed(check) => {
       if previous is some(setup) and has_held and not @round.has_solved_setup {
@@ -554,6 +564,17 @@ fn Survey.finding_so_far(self, latest: MarkerSighting, previous: Setup?) -> Find
   miss = latest.miss(setup.pose)
   if not latest.fits(setup.pose, @tolerance) { return :misses(setup.number, miss) }
   if @round.sightings.size == 1 { :fits(setup.number, miss) } else { :too_few_markers }
+}
+
+// A setup that has none of the markers in place may just have been left, so it blames none of them.
+fn Survey.suspect(self, previous: Setup?) -> Suspect? {
+  claim if result is some(named) { previous is some(setup) and @shows_out(named.marker, setup) }
+
+  setup = try previous
+  misplaced = @round.sightings.filter(each => not each.fits(setup.pose, @tolerance))
+  if misplaced.size == @round.sightings.size { return none }
+  worst = try misplaced.max_by(each => (each.miss(setup.pose), each.record))
+  Suspect { marker: worst.marker, setup: setup.number, miss: worst.miss(setup.pose) }
 }
 
 // Returns how many points that cost.

@@ -76,7 +76,7 @@ test "a third marker refines a new setup, or puts it in doubt" {
   var survey = Survey.new(0.02)
   _ = survey.apply_all(site_markers() + first_stand.check_a_and_b())
   expect survey.apply(first_stand.check("C", at(1030, 2050, 3398.3))).finding
-    is some(:markers_disagree("C", _))
+    is some(:markers_disagree(some(Suspect { marker: "C", .. }), _))
   expect survey.standing is :in_doubt(_)
 
   expect survey.apply(first_stand.check("C", marker_c)).finding is some(:refined_setup(_))

@@ -211,6 +211,22 @@ test "a marker that's out of place fails its check, though its note is in Latin-
   })
 }
 
+test "files that each begin with a byte-order mark can be joined" with scenarios {
+  second_file = "\u{feff}# the second file\n\u{feff}marker C 100 170 50\n"
+  scenarios.run(main, autostart: false, () => {
+    expect run_command("site init") == CommandResult {}
+    expect record_lines("\u{feff}" + markers + second_file) == CommandResult {
+      stdout: """
+        saved 1: Enter at least two known markers, or `help`.
+        saved 2: A is a marker.
+        saved 3: B is a marker.
+        saved 4: C is a marker.
+
+        """,
+    }
+  })
+}
+
 test "each line is answered as it arrives, and a second recorder is kept out" with scenarios {
   with_job(() => {
     first = start_command("site record")

@@ -146,3 +146,27 @@ test note_of {
   [0xf4, 0x90, 0x80, 0x80]       => `\xF4\x90\x80\x80`   // beyond Unicode
   [0xf0, 0x9f, 0x93, 0x90, 0x85] => `📐\x85`
 }
+
+test "a byte-order mark before a line changes nothing, even why it's refused" (rest: List<u8>) {
+  start = each(
+    "",
+    " ",
+    "#",
+    "help",
+    "moved",
+    "marker A 1 2 3",
+    "correct A 1 2 3",
+    "promote P",
+    "check A 1 90 10 1.5 ",
+    "point P 1 90 10 1.5 top\u{1e}",
+  )
+  line = concat([start, rest])
+  if not line.starts_with("\u{feff}") {
+    expect outcome_of(concat(["\u{feff}", line])) == outcome_of(line)
+  }
+}
+
+test "any other U+FEFF is read like any character" {
+  expect parse(each("\u{feff}\u{feff}moved", " \u{feff}moved")) fails :unknown_form
+  expect note_of("\u{feff}a\u{feff}") == "\u{feff}a\u{feff}"
+}

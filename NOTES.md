@@ -64,6 +64,7 @@
 - A sighting of an unknown marker is saved and never used. A line that can't be read isn't saved, and
   nor is a last line with no newline, since its last number may have been cut short.
 - A line ends in LF or CR LF. One with a carriage return or a form feed inside it is refused whole.
+- Only one byte-order mark is ignored on a line. Any other U+FEFF is an ordinary character.
 - A name is compared as it was read, so `peña` in UTF-8 and `pe\xF1a` from Latin-1 are two names. To
   `correct` the second on the command line, spell it out as `status` shows it.
 - A correction means that the marker was wrong all along, so it can confirm or withdraw points and

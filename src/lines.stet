@@ -12,6 +12,8 @@ pub const help = """
     A READING is HORIZONTAL ZENITH DISTANCE TARGET_HEIGHT, in degrees and metres.
     """
 
+const byte_order_mark = "\u{feff}"
+
 pub table Mistake   | text: Str {
   cut_off           | "the input ended in the middle of the line"
   run_together      | "there's a line break inside it, and only a newline ends a line"
@@ -44,7 +46,8 @@ fn decode(line: [u8]) -> Text {
 }
 
 pub fn parse(line: [u8]) -> Request fails Mistake {
-  text = decode(line)
+  // Files get joined, so any line may have been the first of one.
+  text = decode(line.strip_prefix(byte_order_mark) else line)
 
   // Whatever follows a carriage return would otherwise pass for a note or a comment.
   if text.trim().bytes.any(byte => byte.is_space() and byte is not ' ' | '\t') {

@@ -227,6 +227,15 @@ test "files that each begin with a byte-order mark can be joined" with scenarios
   })
 }
 
+test "a control character is still refused after a byte-order mark" with scenarios {
+  with_job(() => {
+    result = record_lines("\u{feff}point stair 270 90 5 1.5 top\u{1e}moved\n")
+    expect result.exit_code == 1
+      and result.stderr == "line 1 wasn't saved: a note can't have control characters\n"
+      and not result.stdout.contains("saved 8")
+  })
+}
+
 test "each line is answered as it arrives, and a second recorder is kept out" with scenarios {
   with_job(() => {
     first = start_command("site record")

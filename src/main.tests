@@ -399,6 +399,19 @@ test "an export has each point in one list, and follows a correction" with scena
   })
 }
 
+test "a zero that's a hair west of north is exported as a bearing of 0" with scenarios {
+  scenarios.run(main, autostart: false, () => {
+    expect run_command("site init") == CommandResult {}
+    _ = record_lines(markers + "check A 0:00:00.01 90 30 1.5\ncheck B 90:00:00.01 90 40 1.5\n")
+    expect run_command("site export out").exit_code == 0
+    expect scenarios.read_file("out/setups.csv") == """
+      setup,east,north,height,zero_bearing,markers
+      1,100.0000,200.0000,51.5000,0.00000,A B
+
+      """
+  })
+}
+
 test "an export replaces nothing" with scenarios {
   with_job(() => {
     expect run_command("site export {each("site", "site/journal")}")

@@ -75,6 +75,7 @@
   fails a check until it's promoted again. Correcting the marker itself gives it fixed coordinates,
   and leaves the exported point as it was measured.
 - In the export, a name or a note that a spreadsheet could take for a formula gets a `'` in front.
+- A bearing in the export is under 360, so one that rounds to 360 is 0.00000.
 - An export never replaces a folder, so an earlier one keeps the coordinates that it had.
 - The recorder stops if the disk fails.
 - Before a run adds to a journal that another wrote last, it adds a blank line. If the last record

@@ -76,6 +76,11 @@ fn position_cells(position: Position) -> List<Text> {
   ["{position.east}", "{position.north}", "{position.height}"]
 }
 
+fn bearing_cell(degrees: F64) -> Text {
+  rounded = degrees.to_fixed(5)
+  if rounded == "360.00000" { "0.00000" } else { rounded }
+}
+
 fn confirmed_csv(points: [MapPoint]) -> Text {
   to_csv(["point", "east", "north", "height", "note", "setup", "record"], points, point => {
     [point.name]
@@ -95,7 +100,7 @@ fn setups_csv(survey: Survey) -> Text {
   to_csv(["setup", "east", "north", "height", "zero_bearing", "markers"], survey.setups, setup => {
     [Text("{setup.number}")]
       + position_cells(setup.pose.station)
-      + [setup.pose.zero_bearing().to_fixed(5), setup.markers().join(" ")]
+      + [bearing_cell(setup.pose.zero_bearing()), setup.markers().join(" ")]
   })
 }
 

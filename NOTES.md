@@ -40,6 +40,7 @@
 5. Every point that I measured is either on the map or on the list to measure again, and never both.
 6. A sighting is saved and judged the same whether its note is in UTF-8 or Latin-1.
 7. A marker that my setup shows in place is never named as the one that's out.
+8. Every existing job opens with the same points in the same places.
 
 ## Other rules that a user would notice
 - The tolerance is a straight distance in three dimensions. It's 20 mm unless `init` sets it, and is

@@ -412,6 +412,27 @@ test "a zero that's a hair west of north is exported as a bearing of 0" with sce
   })
 }
 
+// An earlier version recorded this job, and exported these lists. Its markers disagree once, and
+// three of its names differ only in how they're encoded.
+const earlier_job: [u8] = embed "samples/earlier_job.journal"
+
+test "an existing job opens with the same points in the same places" with scenarios {
+  scenarios.run(main, autostart: false, () => {
+    scenarios.write_file("site/journal", earlier_job)
+    expect run_command("site export out")
+      == CommandResult { stdout: "3 confirmed, 1 to measure again\n" }
+    expect scenarios.read_file("out/confirmed.csv") == """
+      point,east,north,height,note,setup,record
+      andén,100.0000,190.0000,50.0050,peña,1,11
+      and\\xE9n,101.7365,190.1519,50.0050,,1,12
+      "\u{feff}andén","103.4202","190.6031","50.0050","","1","13"
+
+      """
+    expect scenarios.read_file("out/remeasure.csv")
+      == "point,reason,note,record\nstair,the check after it failed,,7\n"
+  })
+}
+
 test "an export replaces nothing" with scenarios {
   with_job(() => {
     expect run_command("site export {each("site", "site/journal")}")

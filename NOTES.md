@@ -1,35 +1,7 @@
 # Notes
 
 ## Open questions about the spec
-- **Which instrument?** The spec names none, so the recorder reads sightings as lines of text, which
-  a person types or an adapter pipes in.
-- **What does it mean for two checks to "agree"?** Here a check is a sighting of two or more markers,
-  which is enough to say where the instrument stands. Two checks agree about a point if they put it
-  in the same place, within the tolerance. So a far point can fail where a near one passes.
-- **Can a later check make up for a failed one?** Here it can't, since somebody may have knocked the
-  tripod and put it back. The points that were waiting have to be measured again.
-- **When is a check over?** Two markers pass it and confirm its points, but a further marker still
-  belongs to it, and can withdraw them. So a tripod that's moved without `moved` costs those points,
-  if the next marker sighted is a new one. Older journals are read by this rule too.
-- **Should a third marker bring back a distant point that the first two rejected?** Here it doesn't,
-  so the same three sightings can confirm that point in one order and reject it in another.
-- **Should a move take three markers to solve?** Two are enough here. So one that's misread across
-  the line to the other, or a knock between the two, can solve a setup where the tripod never stood.
-  Its points are still held to the next check, which may cost all of them.
-- **Is a line that can't be read a raw sighting?** Here it isn't: it's refused and not saved, even for
-  a control character in its note, and it fails no check. The journal could keep such lines unused.
-- **Should a name that's used again displace a confirmed point?** Here it does at once, even if the
-  new measurement is never confirmed. The earlier one could stay on the map until then.
-- **Should correcting a promoted marker move its point?** Here the export keeps the point as it was
-  measured, so it and the marker of that name can differ.
-- **What should happen when the journal's end is lost?** A damaged last record, or an end that's
-  wiped or cut off, can't be told from a power cut, so the job goes on without it. That would take a
-  second copy to notice. Nor is there a command to salvage a journal that's damaged earlier on.
-- **Will it run on Linux before 5.6?** There, ext4 can show old data in a block whose sync failed.
-  On a simulated disk that does so, a kill, two failed syncs and a power cut left a journal that
-  wouldn't open. Ruling that out would take a new format.
-- **Is the map a local grid?** It's taken to be flat and at ground scale, with no allowance for a
-  projection or the earth's curve. Markers in UTM would need a scale factor, most of all in the Andes.
+None.
 
 ## Rules that must always hold
 1. A sighting that the recorder said it saved is never changed or lost, even if the power fails.
@@ -45,26 +17,40 @@
 ## Other rules that a user would notice
 - The tolerance is a straight distance in three dimensions. It's 20 mm unless `init` sets it, and is
   fixed for the job.
+- Two checks agree about a point if they put it in the same place, within the tolerance. So a far
+  point can fail where a near one passes.
+- A later check never makes up for a failed one, since somebody may have knocked the tripod and put
+  it back.
 - Two of a check's markers have to be over 50 tolerances apart on the map, which is 1 m by default.
 - Every start of `record` counts as a restart, even after a clean exit.
 - A check takes the latest sighting of each marker since the last point, `moved` or restart. One
   marker out of place fails it at once, whether it's sighted first or last. If the markers then agree
   with each other, that's a new setup.
+- Two markers solve a move. So one that's misread across the line to the other, or a knock between
+  the two, can solve a setup where the tripod never stood. Its points are still held to the next
+  check, which may cost all of them.
 - Sighting a marker again that was in place begins another pass over the check's markers. Those that
   an earlier pass saw in place don't count toward the two that it takes to solve a move.
 - A check judges its points afresh at each further marker, until it fails or there's a point,
   `promote`, `moved` or restart. That can withdraw a point, but never brings one back. A marker that
   it has already seen in place withdraws nothing: if that's now out, the knock came after the check.
+- Moving the tripod without `moved` costs the points that were just confirmed, if the next marker
+  is new to the check.
+- The same three sightings can confirm a distant point in one order, and reject it in another.
 - When markers disagree, two that are out by the same distance to 0.1 mm are tied. After `moved`
   there's no setup to judge them by. A reply that names none gives the largest miss from the
   instrument's position that fits them all best.
 - A setup's position comes from the check that solved it. Later checks only confirm it.
 - A point with no check before it is saved, and listed to measure again. So is one that's still
   waiting at an export, though a later check can confirm that one.
-- Only the latest measurement of a name counts, even if an earlier one was confirmed.
-- A sighting of an unknown marker is saved and never used. A line that can't be read isn't saved, and
-  nor is a last line with no newline, since its last number may have been cut short.
+- The latest measurement of a name counts at once. It takes an earlier one off the map, even if it's
+  never confirmed itself.
+- A sighting of an unknown marker is saved and never used.
+- Input is lines of text, which a person types or an adapter pipes in. A line with a bad number, or a
+  control character in a name or a note, is refused: it isn't saved, and fails no check. So is a last
+  line with no newline, since its last number may have been cut short.
 - A line ends in LF or CR LF. One with a carriage return or a form feed inside it is refused whole.
+- A stray byte from 80 to 9F is spelled out like any other, and isn't a control character.
 - Only one byte-order mark is ignored on a line. Any other U+FEFF is an ordinary character.
 - A name is compared as it was read, so `peña` in UTF-8 and `pe\xF1a` from Latin-1 are two names. To
   `correct` the second on the command line, spell it out as `status` shows it.

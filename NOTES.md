@@ -1,7 +1,10 @@
 # Notes
 
 ## Open questions about the spec
-None.
+- Should a `promote` that was refused count once a later `grid` confirms its point? Today it doesn't,
+  as with a correction, since a refused line isn't saved. So rule 10 holds of the lines that were
+  saved: typing the same lines with `grid` last can have a `promote` refused that `grid` first would
+  have accepted, or the reverse. Sightings of that name are then of an unknown marker.
 
 ## Rules that must always hold
 1. A sighting that the recorder said it saved is never changed or lost, even if the power fails.
@@ -13,6 +16,11 @@ None.
 6. A sighting is saved and judged the same whether its note is in UTF-8 or Latin-1.
 7. A marker that my setup shows in place is never named as the one that's out.
 8. Every existing job opens with the same points in the same places.
+9. A change of grid reaches every coordinate or none, even if the power fails, so no export mixes two
+   grids.
+10. My map is the same whether I chose the grid first, last, or after trying others.
+11. Changing the grid alters no saved sighting, and going back to `ground` gives just the map that I'd
+    have had without any grid.
 
 ## Other rules that a user would notice
 - The tolerance is a straight distance in three dimensions. It's 20 mm unless `init` sets it, and is
@@ -61,6 +69,19 @@ None.
   point. If a correction means that the point wasn't confirmed when it was promoted, sighting it
   fails a check until it's promoted again. Correcting the marker itself gives it fixed coordinates,
   and leaves the exported point as it was measured.
+- A change of grid is judged and answered like a correction, and promoted markers follow it in the
+  same way. It doesn't end a check. A setup whose scale alone changes counts as recalculated.
+- Choosing the same grid again is saved. `grid 1` has the map of `ground`, but `status` shows it as a
+  fixed scale.
+- A fixed scale is read like any other number, so zeros after its eighth decimal are ignored.
+- Whether a marker fits a setup goes by the setup's scale, and whether a check's markers agree goes by
+  the check's own. A point is mapped at its setup's scale, and each of its checks places it at theirs.
+- On `utm`, it's the mean east and the mean height that stop at UTM's limits, and not each marker's.
+  A scale that's exactly halfway between two eighth decimals rounds up.
+- UTM's limits apply to a marker as it's now corrected, and to a promoted one only if it has been
+  corrected. They don't apply to a north. A `marker` whose name is taken, or a `correct` of no marker,
+  is refused for that first.
+- Any saved `grid` ends the reminder about UTM, even `grid ground`. A refused one doesn't.
 - In the export, a name or a note that a spreadsheet could take for a formula gets a `'` in front.
 - A bearing in the export is under 360, so one that rounds to 360 is 0.00000.
 - An export never replaces a folder, so an earlier one keeps the coordinates that it had.

@@ -56,11 +56,9 @@ fn disagreement(round: [Shot], has_setup: Bool) -> Text {
     return "The markers disagree: {shot.marker.name} doesn't fit setup 1, off by {miss}. "
   }
 
-  best_fit = geometry.resect(round.map(shot => Reference {
-    position: shot.marker.ground,
-    reading: shot.reading(),
-  }))
-
+  references =
+    round.map(shot => Reference { position: shot.marker.ground, reading: shot.reading() })
+  best_fit = geometry.resect(references, 1)
   misses = round.map(shot => geometry.distance(best_fit.locate(shot.reading()), shot.marker.ground))
   "The markers disagree, by up to {millimetres(misses.max() else panic("there are two or more"))}. "
 }

@@ -57,7 +57,7 @@ pub fn fix_a_direction(sightings: [MarkerSighting], tolerance: Tolerance) -> Boo
 }
 
 fn pose_from(sightings: [MarkerSighting]) -> Pose {
-  geometry.resect(sightings.map(sighting => sighting.reference))
+  geometry.resect(sightings.map(sighting => sighting.reference), 1)
 }
 
 pub fn judge(sightings: [MarkerSighting], tolerance: Tolerance) -> Verdict {

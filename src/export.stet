@@ -97,10 +97,11 @@ fn remeasure_csv(errands: [Errand]) -> Text {
 }
 
 fn setups_csv(survey: Survey) -> Text {
-  to_csv(["setup", "east", "north", "height", "zero_bearing", "markers"], survey.setups, setup => {
+  header: List<Text> = ["setup", "east", "north", "height", "zero_bearing", "markers", "scale"]
+  to_csv(header, survey.setups, setup => {
     [Text("{setup.number}")]
       + position_cells(setup.pose.station)
-      + [bearing_cell(setup.pose.zero_bearing()), setup.markers().join(" ")]
+      + [bearing_cell(setup.pose.zero_bearing()), setup.markers().join(" "), "{setup.pose.scale}"]
   })
 }
 

@@ -22,8 +22,8 @@ fn expect_exported(zero: Bearing) {
     level_check("east", full_turn / 4 - zero),
   ])
 
-  [_, _, _, _, cell, _] =
-    setups_csv(job.survey).lines()[1].split(',').list() else panic("a row has six cells")
+  [_, _, _, _, cell, _, _] =
+    setups_csv(job.survey).lines()[1].split(',').list() else panic("a row has seven cells")
   (whole, some(decimals)) = cell.cut('.') else panic("a bearing has decimals")
   expect decimals.size == 5
   exported = 100 * Int("{whole}{decimals}".parse_digits(10) else panic("a bearing has no sign"))

@@ -7,15 +7,16 @@ pub fn at(east: Metres, north: Metres, height: Metres) -> Position {
   Position { east, north, height }
 }
 
-// `zero` is the bearing of the instrument's zero, in degrees.
-pub data Tripod { station: Position, zero: F64 }
+// `zero` is the bearing of the instrument's zero, in degrees. `scale` is how long a level metre is
+// on the grid that the places are given in.
+pub data Tripod { station: Position, zero: F64, scale: F64 = 1.0 }
 
 // Returns what the instrument shows for a prism that's 1.5 m above this ground.
 pub fn Tripod.read(self, ground: Position) -> Reading {
   east = F64(ground.east - @station.east)
   north = F64(ground.north - @station.north)
   rise = F64(ground.height - @station.height) + 1.5
-  level = east.hypot(north)
+  level = east.hypot(north) / @scale
   slope = Metres.from_float(level.hypot(rise), :half_even) else panic("the target is in sight")
   Reading {
     horizontal: (east.atan2(north).to_degrees() - @zero).floor_mod(360.0).abs().to_fixed(6),

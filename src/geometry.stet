@@ -1,4 +1,4 @@
-// The arithmetic of a total station: from angles and distances to places on a flat local grid.
+// The arithmetic of a total station: from angles and distances to places on a flat grid.
 // Trigonometry is done in floats, but places are exact, so a tolerance is never a matter of
 // rounding.
 
@@ -9,6 +9,10 @@ pub type Coordinate = Metres where -1_000_000_000 <= it <= 1_000_000_000
 pub type Distance = Metres where 0 < it <= 100_000
 pub type TargetHeight = Metres where -100 <= it <= 100
 pub type Tolerance = Metres where 0 < it <= 10
+
+// The length on the grid of a level metre on the ground.
+pub type Ratio = Decimal(8)
+pub type Scale = Ratio where 0.99 <= it <= 1.01
 
 // An angle is kept as it was written, since neither notation converts exactly to the other.
 pub type Angle = Text where parse_degrees(it) is not none
@@ -23,8 +27,9 @@ pub data Reading {
 
 pub data Position { east: Metres, north: Metres, height: Metres }
 
-// Where the instrument's axes cross, and the bearing of its zero in radians.
-pub data Pose { station: Position, orientation: F64 }
+// Where the instrument's axes cross, the bearing of its zero in radians, and the scale at which it
+// places a reading.
+pub data Pose { station: Position, orientation: F64, scale: Scale }
 
 // A reading of a target whose position is known.
 pub data Reference { position: Position, reading: Reading }
@@ -57,10 +62,10 @@ fn radians(angle: Angle) -> F64 {
 }
 
 // Returns the way from the instrument to the ground under the target.
-fn Reading.offset(self, orientation: F64) -> Vector {
+fn Reading.offset(self, orientation: F64, scale: Scale) -> Vector {
   bearing = radians(@horizontal) + orientation
   zenith = radians(@zenith)
-  level_distance = F64(@distance) * zenith.sin()
+  level_distance = F64(@distance) * zenith.sin() * F64(scale)
   Vector {
     east: level_distance * bearing.sin(),
     north: level_distance * bearing.cos(),
@@ -97,29 +102,29 @@ fn mean(vectors: [Vector]) -> Vector {
 
 // Returns the position of the ground under the target.
 pub fn Pose.locate(self, reading: Reading) -> Position {
-  @station.vector().plus(reading.offset(@orientation)).position()
+  @station.vector().plus(reading.offset(@orientation, @scale)).position()
 }
 
 // Returns the bearing of the instrument's zero, in degrees from 0 to 360.
 pub fn Pose.zero_bearing(self) -> F64 { @orientation.to_degrees().floor_mod(360.0) }
 
 // Returns the pose that puts the targets nearest to their known positions, by least squares.
-pub fn resect(references: [Reference]) -> Pose {
+pub fn resect(references: [Reference], scale: Scale) -> Pose {
   require references.size >= 2
 
   known_centre = mean(references.map(each => each.position.vector()))
-  seen_centre = mean(references.map(each => each.reading.offset(0.0)))
+  seen_centre = mean(references.map(each => each.reading.offset(0.0, scale)))
   var sine = 0.0, cosine = 0.0
   for reference in references {
     known = reference.position.vector().minus(known_centre)
-    seen = reference.reading.offset(0.0).minus(seen_centre)
+    seen = reference.reading.offset(0.0, scale).minus(seen_centre)
     sine += known.east * seen.north - known.north * seen.east
     cosine += known.east * seen.east + known.north * seen.north
   }
 
   orientation = sine.atan2(cosine)
-  turned_centre = mean(references.map(each => each.reading.offset(orientation)))
-  Pose { station: known_centre.minus(turned_centre).position(), orientation }
+  turned_centre = mean(references.map(each => each.reading.offset(orientation, scale)))
+  Pose { station: known_centre.minus(turned_centre).position(), orientation, scale }
 }
 
 // Returns the straight distance between two positions, for messages. Rules use `is_within`.

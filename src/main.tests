@@ -391,9 +391,9 @@ test "an export has each point in one list, and follows a correction" with scena
 
       """
     expect scenarios.read_file("out/setups.csv") == """
-      setup,east,north,height,zero_bearing,markers
-      1,100.0000,200.0000,51.5100,0.00000,A B
-      2,100.0000,210.0000,51.5050,0.00000,A wall
+      setup,east,north,height,zero_bearing,markers,scale
+      1,100.0000,200.0000,51.5100,0.00000,A B,1.00000000
+      2,100.0000,210.0000,51.5050,0.00000,A wall,1.00000000
 
       """
   })
@@ -405,8 +405,8 @@ test "a zero that's a hair west of north is exported as a bearing of 0" with sce
     _ = record_lines(markers + "check A 0:00:00.01 90 30 1.5\ncheck B 90:00:00.01 90 40 1.5\n")
     expect run_command("site export out").exit_code == 0
     expect scenarios.read_file("out/setups.csv") == """
-      setup,east,north,height,zero_bearing,markers
-      1,100.0000,200.0000,51.5000,0.00000,A B
+      setup,east,north,height,zero_bearing,markers,scale
+      1,100.0000,200.0000,51.5000,0.00000,A B,1.00000000
 
       """
   })

@@ -1,5 +1,6 @@
 // A check: sightings of known markers that together say where the instrument stands.
 import ./geometry { Metres, Pose, Position, Reference, Tolerance, are_near, is_within }
+import ./grids { Grid }
 
 // Markers that are this many tolerances apart fix a direction to about a degree. Nearer ones would
 // fit almost any direction.
@@ -13,14 +14,15 @@ pub type Check {
   pub readonly sightings: List<MarkerSighting>,
   pub readonly pose: Pose,
   pub readonly tolerance: Tolerance,
+  pub readonly grid: Grid,
 }
   // It saw at least two markers that are in different places.
   claim any a in @sightings {
     any b in @sightings { a.reference.position != b.reference.position }
   }
 
-  // Its pose is worked out from those sightings, and from nothing else.
-  claim identical(pose_from(@sightings), @pose)
+  // Its pose is worked out from those sightings on that grid, and from nothing else.
+  claim identical(pose_from(@sightings, @grid), @pose)
 
   // Each was seen where it's known to be.
   claim every sighting in @sightings { is_seen_in_place(sighting, @pose, @tolerance) }
@@ -56,19 +58,19 @@ pub fn fix_a_direction(sightings: [MarkerSighting], tolerance: Tolerance) -> Boo
   })
 }
 
-fn pose_from(sightings: [MarkerSighting]) -> Pose {
-  geometry.resect(sightings.map(sighting => sighting.reference), 1)
+fn pose_from(sightings: [MarkerSighting], grid: Grid) -> Pose {
+  geometry.resect(sightings.map(sighting => sighting.reference), grid.scale())
 }
 
-pub fn judge(sightings: [MarkerSighting], tolerance: Tolerance) -> Verdict {
+pub fn judge(sightings: [MarkerSighting], tolerance: Tolerance, grid: Grid) -> Verdict {
   claim if result is :passed(passed) {
-    passed.sightings == sightings and passed.tolerance == tolerance
+    passed.sightings == sightings and passed.tolerance == tolerance and passed.grid == grid
   }
 
   if not fix_a_direction(sightings, tolerance) { return :too_few_markers }
-  pose = pose_from(sightings)
+  pose = pose_from(sightings, grid)
   if sightings.all(sighting => sighting.fits(pose, tolerance)) {
-    return :passed(Check { sightings: copy sightings, pose, tolerance })
+    return :passed(Check { sightings: copy sightings, pose, tolerance, grid })
   }
 
   misses = sightings.map(sighting => sighting.miss(pose))

@@ -14,23 +14,23 @@ fn in_place(marker: Str, position: Position) -> MarkerSighting {
 
 test "two markers say where the instrument stands" {
   sightings = [in_place("A", at(0, 0, 100)), in_place("B", at(60, 0, 103))]
-  :passed(passed) = judge(sightings, 0.02) else panic("the check should pass")
+  :passed(passed) = judge(sightings, 0.02, :ground) else panic("the check should pass")
   expect is_within(passed.pose.station, tripod.station, 0.0005)
 }
 
 test "one marker isn't enough, and nor are two that are side by side or one above the other" {
   a = in_place("A", at(0, 0, 100))
-  expect judge([], 0.02) is :too_few_markers
-  expect judge([a], 0.02) is :too_few_markers
-  expect judge([a, in_place("B", at(1, 0, 100))], 0.02) is :too_few_markers
-  expect judge([a, in_place("B", at(0, 0, 130))], 0.02) is :too_few_markers
-  expect judge([a, in_place("B", at(1.001, 0, 100))], 0.02) is :passed(_)
+  expect judge([], 0.02, :ground) is :too_few_markers
+  expect judge([a], 0.02, :ground) is :too_few_markers
+  expect judge([a, in_place("B", at(1, 0, 100))], 0.02, :ground) is :too_few_markers
+  expect judge([a, in_place("B", at(0, 0, 130))], 0.02, :ground) is :too_few_markers
+  expect judge([a, in_place("B", at(1.001, 0, 100))], 0.02, :ground) is :passed(_)
 }
 
 test "two markers share an error in the distance between them" {
   a = in_place("A", at(0, 0, 100))
-  expect judge([a, misplaced("B", at(60.039, 0, 103), at(60, 0, 103))], 0.02) is :passed(_)
-  expect judge([a, misplaced("B", at(60.041, 0, 103), at(60, 0, 103))], 0.02)
+  expect judge([a, misplaced("B", at(60.039, 0, 103), at(60, 0, 103))], 0.02, :ground) is :passed(_)
+  expect judge([a, misplaced("B", at(60.041, 0, 103), at(60, 0, 103))], 0.02, :ground)
     is :markers_disagree(_)
 }
 
@@ -41,5 +41,5 @@ test "three markers share an error in one's height" {
     in_place("C", at(30, 50, 98)),
   ]
 
-  expect judge(sightings, 0.02) is :markers_disagree(miss) and 0.199 < miss < 0.201
+  expect judge(sightings, 0.02, :ground) is :markers_disagree(miss) and 0.199 < miss < 0.201
 }

@@ -2,6 +2,7 @@
 // from them, in order.
 import json { Json }
 import ./geometry { Coordinate, Position, Reading }
+import ./grids { Grid }
 
 pub type Name = Text where is_name(it)
 pub type Note = Text where is_printable(it)
@@ -25,6 +26,7 @@ pub type Event =
   | point(Sighting)  // A point is measured.
   | moved            // The operator has moved the tripod.
   | restart          // The recorder starts, perhaps after a power cut.
+  | grid(Grid)       // The job's coordinates were on this grid all along.
 
 pub Event is Json
 

@@ -2,34 +2,41 @@
 //
 // Coordinates are never patched. A correction is one more event, and the whole survey is then
 // worked out afresh, as if the marker had been right all along. So it can't reach only some of
-// them.
+// them. The same goes for a change of grid.
 import ./events { Event }
 import ./geometry { Metres, Position, Tolerance }
+import ./grids { Grid }
 import ./survey { Report, Survey }
 
 pub type Job { pub readonly events: List<Event>, pub readonly survey: Survey }
-  // The survey has taken in every event, and the latest correction of every marker.
+  // The survey has taken in every event, the latest correction of every marker and the latest grid.
   claim @survey.event_count == @events.size
   claim every name: Text {
     @survey.corrections.get(name) == latest_correction(@events, name)
   }
 
-  // It's exactly what the events give from the start, with those corrections known all along. So
+  claim @survey.grid == (latest_grid(@events) else :ground)
+
+  // It's exactly what the events give from the start, with those known all along. So
   // it keeps nothing that was worked out before one of them, however indirectly.
-  claim identical(survey_after(@events, @survey.tolerance, @survey.corrections), @survey)
+  claim identical(
+    survey_after(@events, @survey.tolerance, @survey.corrections, @survey.grid),
+    @survey,
+  )
 
 spec fn survey_after(
   events: [Event],
   tolerance: Tolerance,
   corrections: Map<Text, Position>,
+  grid: Grid,
 ) -> Survey? {
-  last = events.last() else return new_survey(tolerance, corrections)
-  with_event(try survey_after(events[..events.size - 1], tolerance, corrections), last)
+  last = events.last() else return new_survey(tolerance, corrections, grid)
+  with_event(try survey_after(events[..events.size - 1], tolerance, corrections, grid), last)
 }
 
 // Only the claims call these two. To a proof, their result is none if the call doesn't return.
-fn new_survey(tolerance: Tolerance, corrections: Map<Text, Position>) -> Survey? {
-  Survey.new(tolerance, corrections)
+fn new_survey(tolerance: Tolerance, corrections: Map<Text, Position>, grid: Grid) -> Survey? {
+  Survey.new(tolerance, corrections, grid)
 }
 
 fn with_event(survey: Survey, event: Event) -> Survey? {
@@ -45,6 +52,12 @@ spec fn latest_correction(events: [Event], name: Text) -> Position? {
   }
 
   latest_correction(events[..events.size - 1], name)
+}
+
+spec fn latest_grid(events: [Event]) -> Grid? {
+  last = events.last() else return none
+  if last is :grid(grid) { return grid }
+  latest_grid(events[..events.size - 1])
 }
 
 pub fn Job.new(tolerance: Tolerance, take events: List<Event>) -> Job {
@@ -65,10 +78,24 @@ fn latest_corrections(events: [Event]) -> Map<Text, Position> {
   corrections
 }
 
+fn chosen_grid(events: [Event]) -> Grid? {
+  claim result == latest_grid(events)
+
+  var chosen: Grid? = none
+  for event in events {
+    if event is :grid(grid) { chosen = grid }
+  }
+
+  chosen
+}
+
 fn replay(tolerance: Tolerance, events: [Event]) -> Survey {
-  var survey = Survey.new(tolerance, latest_corrections(events))
+  var survey = Survey.new(tolerance, latest_corrections(events), chosen_grid(events) else :ground)
   for index, event in events {
-    invariant identical(survey_after(events[..index], tolerance, survey.corrections), survey)
+    invariant identical(
+      survey_after(events[..index], tolerance, survey.corrections, survey.grid),
+      survey,
+    )
 
     _ = survey.apply(event)
   }
@@ -76,9 +103,9 @@ fn replay(tolerance: Tolerance, events: [Event]) -> Survey {
   survey
 }
 
-// How a correction changed the survey.
+// How a correction or a new grid changed the survey.
 pub data Recalculation {
-  setups: Size,     // that are new, or have a new pose
+  setups: Size,     // that are new, or have a new pose or scale
   moved: Size = 0,  // points that are still confirmed, in a new place
   largest_move: Metres = 0,
   confirmed: Size = 0,  // points that weren't confirmed before
@@ -90,12 +117,12 @@ pub data Recalculation {
 pub type Outcome = applied(Report) | recalculated(Recalculation)
 
 pub fn Job.add(edit self, event: Event) -> Outcome {
-  // No earlier event is changed or dropped, even by a correction.
+  // No earlier event is changed or dropped, even by a correction or a new grid.
   claim @events == old @events + [event]
   claim @survey.tolerance == old @survey.tolerance
 
   @events.push(event)
-  if event is not :correct(_) { return :applied(@survey.apply(event)) }
+  if event is not :correct(_) | :grid(_) { return :applied(@survey.apply(event)) }
   corrected = replay(@survey.tolerance, @events)
   recalculation = compare(@survey, corrected)
   @survey = corrected
@@ -143,6 +170,6 @@ pub fn Job.refusal(self, event: Event) -> Refusal? {
       if @survey.marker_position(name) is not none { return :marker_exists }
       if @survey.position_of(name) is none { :not_confirmed } else { none }
     }
-    :check(_) | :point(_) | :moved | :restart => none
+    :check(_) | :point(_) | :moved | :restart | :grid(_) => none
   }
 }

@@ -182,3 +182,11 @@ test "events that make no sense are refused" {
   expect job.refusal(:promote("ridge")) == :not_confirmed
   expect job.refusal(:promote("stair")) is none
 }
+
+test "a setup is recalculated if its scale changes, though it stays just where it was" {
+  var job = Job.new(0.02, traverse(marker_b))
+  stations = job.survey.setups.map(setup => setup.pose.station)
+  expect job.add(:grid(:fixed(1))) == :recalculated(Recalculation { setups: 0 })
+  expect job.add(:grid(:fixed(1.00000001))) is :recalculated(Recalculation { setups: 2, .. })
+  expect job.survey.setups.map(setup => setup.pose.station) == stations
+}

@@ -1,6 +1,7 @@
 // Reads the lines that an operator types, or that an instrument's adapter sends.
 import ./events { Event, Marker, Name, Note, Sighting }
 import ./geometry { Angle, Coordinate, Distance, Metres, Reading, TargetHeight }
+import ./grids { Grid }
 
 pub const help = """
     marker NAME EAST NORTH HEIGHT     enter a known marker
@@ -9,6 +10,7 @@ pub const help = """
     moved                             say that you've moved the tripod
     promote POINT                     make a confirmed point a marker
     correct MARKER EAST NORTH HEIGHT  put a marker's coordinates right
+    grid GRID                         put the whole job on a grid: ground or a scale
     A READING is HORIZONTAL ZENITH DISTANCE TARGET_HEIGHT, in degrees and metres.
     """
 
@@ -24,6 +26,7 @@ pub table Mistake   | text: Str {
   bad_angle         | "an angle is from 0 to 360 degrees, written as 12.5125 or 12:30:45"
   bad_distance      | "a distance is over 0 and up to 100,000 metres, with at most 4 decimals"
   bad_target_height | "a target's height is up to 100 metres either way, with at most 4 decimals"
+  bad_grid          | "a grid is `ground`, or a scale from 0.99 to 1.01 with at most 8 decimals"
 }
 
 pub type Request = nothing | help | record(Event)
@@ -66,6 +69,7 @@ pub fn parse(line: [u8]) -> Request fails Mistake {
     ["promote", name] => :record(:promote(parse_name(name)))
     ["check", ..] => :record(:check(parse_sighting(words[1..])))
     ["point", ..] => :record(:point(parse_sighting(words[1..])))
+    ["grid", word] => :record(:grid(Grid.read(word) else fail Mistake.bad_grid))
     ["moved"] => :record(:moved)
     else => fail Mistake.unknown_form
   }

@@ -10,6 +10,7 @@ test "each form of line" {
     == :record(:point(Sighting { name: "andén-1", reading, note: "top of wall #2" }))
 
   expect parse("promote T1") == :record(:promote("T1"))
+  expect parse("grid 0.99925") == :record(:grid(:fixed(0.99925)))
   expect parse("moved") == :record(:moved)
   expect parse("help") == :help
   expect parse(each("", " \r", "# Tuesday")) == :nothing
@@ -18,7 +19,7 @@ test "each form of line" {
 test "each mistake" {
   expect parse([0xff]) fails :unknown_form
   expect parse(
-    each("restart", "moved 1", "point", "point P 1 90 10", "marker A 1 2")
+    each("restart", "moved 1", "point", "point P 1 90 10", "marker A 1 2", "grid", "grid 1 1")
   ) fails :unknown_form
   expect parse("promote a\u{1b}b") fails :bad_name
   expect parse("point P 1 90 10 0 a\u{7}") fails :bad_note
@@ -26,6 +27,7 @@ test "each mistake" {
   expect parse(each("point P 361 90 10 0", "point P 1 -90 10 0")) fails :bad_angle
   expect parse("point P 1 90 {each("0", "-1", "100000.0001", "nan")} 0") fails :bad_distance
   expect parse("point P 1 90 10 150") fails :bad_target_height
+  expect parse("grid 1.0101") fails :bad_grid
 }
 
 test "a damaged line is read or refused, and never panics" (position: u8, new_byte: u8) {

@@ -280,6 +280,7 @@ test "a correction from another terminal reaches a recorder that's running" with
     expect session.wait_for_exit(1s) == 0
     expect run_command("site status").stdout == """
       Tolerance: 20.0 mm
+      Grid: ground
       Marker A: E 100.0000 N 230.0000 H 50.0000
       Marker B: E 140.0000 N 200.0000 H 50.0100
       Setup 1: E 100.0000 N 200.0000 H 51.5050, from A B
@@ -328,13 +329,39 @@ test "a correction that withdraws a promoted point takes its dependent setup too
   with_traverse(() => {
     expect run_command("site correct B 141 200 50").stdout
       == "saved 17: Recalculated 0 setups. 2 points no longer confirmed.\n"
-    expect run_command("site status").stdout.lines()[3..] == [
+    expect run_command("site status").stdout.lines()[4..] == [
       "Marker wall: no longer confirmed",
       "Points: 0 confirmed, 0 awaiting a check, 2 to measure again",
     ]
 
     expect record_lines("check wall 180 90 20 1.5\n").stdout.lines()[1]
       == "saved 19: wall is a point that's no longer confirmed. Sight two other markers."
+  })
+}
+
+test "a fixed scale reaches the whole job, and doesn't end the check that's going on"
+    with scenarios {
+  with_job(() => {
+    lines = "check A 0 90 30 1.5\ngrid 1.0002\ncheck B 90 90 40 1.5\ngrid 1.0002\n"
+    expect record_lines(lines).stdout.lines()[2..] == [
+      "saved 9: Recalculated 1 setup.",
+      "saved 10: The instrument hasn't moved. 1 point confirmed. Setup 1 continues.",
+      "saved 11: Recalculated 0 setups.",
+    ]
+
+    expect run_command("site status").stdout == """
+      Tolerance: 20.0 mm
+      Grid: 1.00020000
+      Marker A: E 100.0000 N 230.0000 H 50.0000
+      Marker B: E 140.0000 N 200.0000 H 50.0000
+      Setup 1: E 99.9960 N 199.9970 H 51.5000, from A B, scale 1.00020000
+      Points: 1 confirmed, 0 awaiting a check, 0 to measure again
+
+      """
+    expect record_lines("grid 1.01\ngrid ground\n").stdout.lines()[1..] == [
+      "saved 13: Recalculated 0 setups. 1 point no longer confirmed.",
+      "saved 14: Recalculated 1 setup. 1 point newly confirmed.",
+    ]
   })
 }
 

@@ -21,19 +21,21 @@ pub fn reply(event: Event, outcome: Outcome, survey: Survey) -> Text {
     :point(sighting) => describe_point(sighting.name, report, survey)
     :moved => tally(report) + [next_step(survey)]
     :restart => awaiting(survey) + [next_step(survey)]
+    :grid(_) => panic("a new grid has the job recalculated")
   }
 
   sentences.join(" ")
 }
 
 pub fn status(survey: Survey) -> Text {
-  var text = "Tolerance: {length(survey.tolerance)}\n"
+  var text = "Tolerance: {length(survey.tolerance)}\nGrid: {survey.grid}\n"
   for name, position in survey.markers {
     text += "Marker {name}: {position.map(known => place(known)) else "no longer confirmed"}\n"
   }
 
   for setup in survey.setups {
-    text += "Setup {setup.number}: {place(setup.pose.station)}, from {setup.markers().join(" ")}\n"
+    text += "Setup {setup.number}: {place(setup.pose.station)}, from {setup.markers().join(" ")}"
+    text += if survey.grid is :ground { "\n" } else { ", scale {setup.pose.scale}\n" }
   }
 
   confirmed = survey.settled.count((_, point) => point.fate is :confirmed(_))

@@ -37,6 +37,8 @@ test "every kind of event reads back exactly as it was saved" {
     :point(sighting),
     :moved,
     :restart,
+    :grid(:ground),
+    :grid(:fixed(0.99922132)),
   ]
 
   expect read_all(journal_of(events)) == (events, [])

@@ -4,6 +4,7 @@ part survey_proofs
 import ./checks { Check, MarkerSighting, is_seen_in_place }
 import ./events { Event, Sighting }
 import ./geometry { Metres, Pose, Position, Reading, Reference, Tolerance, are_near, is_within }
+import ./grids { Grid }
 
 // One stand of the tripod. Setups are numbered from 1.
 pub data Setup { number: Size, pose: Pose, solved_by: Frozen<Check> }
@@ -88,6 +89,7 @@ fn Round.can_solve_move(self, from: Setup, tolerance: Tolerance) -> Bool {
 pub type Survey {
   pub readonly tolerance: Tolerance,
   pub readonly corrections: Map<Text, Position>,
+  pub readonly grid: Grid,
   pub readonly event_count: Size = 0,
   pub readonly markers: Map<Text, Position?> = Map(),  // none if it's a point that isn't confirmed
   pub readonly setups: List<Setup> = [],
@@ -325,14 +327,19 @@ spec fn is_rightly_ready(was: Survey, now: Survey, event: Event, report: Report)
   }
 }
 
-// A Survey's corrections are fixed from the start. To take in another, a Job makes a new Survey.
-pub fn Survey.new(tolerance: Tolerance, take corrections: Map<Text, Position> = Map()) -> Survey {
-  Survey { tolerance, corrections }
+// A Survey's corrections and grid are fixed from the start. To change them, a Job makes a new one.
+pub fn Survey.new(
+  tolerance: Tolerance,
+  take corrections: Map<Text, Position> = Map(),
+  grid: Grid = :ground,
+) -> Survey {
+  Survey { tolerance, corrections, grid }
 }
 
 pub fn Survey.apply(edit self, event: Event) -> Report {
   claim @event_count == old @event_count + 1
   claim identical(@corrections, old @corrections) and @tolerance == old @tolerance
+  claim @grid == old @grid
   claim @last_restart == if event is :restart { @event_count } else { old @last_restart }
 
   // No point is ever lost or made up.
@@ -421,7 +428,7 @@ pub fn Survey.apply(edit self, event: Event) -> Report {
       @place_marker(marker.name, marker.position())
       Report {}
     }
-    :correct(_) => Report {}
+    :correct(_) | :grid(_) => Report {}
     :promote(name) => {
       @round.judged = []  // Later setups may rest on the point, so its check has to be over.
       @place_marker(name, @position_of(name))
@@ -537,7 +544,7 @@ fn Survey.sight_marker(edit self, sighting: Sighting) -> Report {
   prove if is_further { keeps_judging(old self, self) }
   prove is_further == (old self).is_further(sighting)
 
-  match checks.judge(@round.sightings, @tolerance) {
+  match checks.judge(@round.sightings, @tolerance, @grid) {
     :too_few_markers => Report { finding: @finding_so_far(latest, previous), rejected }
     :markers_disagree(miss) => {
       lost = @fail_check(is_further)

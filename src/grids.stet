@@ -4,6 +4,8 @@ import ./geometry { Ratio, Scale }
 
 pub type Grid = ground | fixed(Scale)
 
+pub const choices = "`ground`, or a scale from 0.99 to 1.01 with at most 8 decimals"
+
 pub Grid is Json
 
 pub Grid is Shown {
@@ -15,10 +17,14 @@ pub Grid is Shown {
   }
 }
 
-pub fn Grid.read(word: Str) -> Grid? {
-  match word {
-    "ground" => :ground
-    else => :fixed(try Scale.of(try Ratio.read(word)))
+pub Grid is FromText {
+  misfit = "must be {choices}"
+
+  fn read(word: Str) -> Grid? {
+    match word {
+      "ground" => :ground
+      else => :fixed(try Scale.of(try Ratio.read(word)))
+    }
   }
 }
 

@@ -1,9 +1,9 @@
-test Grid.read {
-  "ground"     => :ground
-  "0.99925"    => :fixed(0.99925)
-  "0.99"       => :fixed(0.99)
-  "1.01000000" => :fixed(1.01)
-  "1"          => :fixed(1)
+test "each kind of grid" {
+  expect Grid.read("ground") == :ground
+  expect Grid.read("0.99925") == :fixed(0.99925)
+  expect Grid.read("0.99") == :fixed(0.99)
+  expect Grid.read("1.01000000") == :fixed(1.01)
+  expect Grid.read("1") == :fixed(1)
 }
 
 test "anything else is no grid" {

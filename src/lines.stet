@@ -26,7 +26,7 @@ pub table Mistake   | text: Str {
   bad_angle         | "an angle is from 0 to 360 degrees, written as 12.5125 or 12:30:45"
   bad_distance      | "a distance is over 0 and up to 100,000 metres, with at most 4 decimals"
   bad_target_height | "a target's height is up to 100 metres either way, with at most 4 decimals"
-  bad_grid          | "a grid is `ground`, or a scale from 0.99 to 1.01 with at most 8 decimals"
+  bad_grid          | "a grid is {grids.choices}"
 }
 
 pub type Request = nothing | help | record(Event)

@@ -6,6 +6,7 @@ import system
 import ./events { Marker, Name }
 import ./export
 import ./geometry { Coordinate, Tolerance }
+import ./grids { Grid }
 import ./job { Refusal }
 import ./journal { Journal, JournalError }
 import ./messages
@@ -25,6 +26,8 @@ type Command =
   | record
   // put a marker's coordinates right
   | correct(marker: Name, east: Coordinate, north: Coordinate, height: Coordinate)
+  // put the whole job on a grid: ground or a scale
+  | grid(grid: Grid)
   // say where the job stands
   | status
   // write the lists of points to a new folder
@@ -56,7 +59,7 @@ claim never uses io.Appender.add except [Journal.record]
 
 // A run saves its restart before it takes any sighting, so none can lean on an earlier run's check.
 claim before Journal.record(_, event) {
-  event is :restart | :correct(_)
+  event is :restart | :correct(_) | :grid(_)
     or any Journal.record(_, earlier) returned _ { earlier is :restart }
 }
 
@@ -105,6 +108,10 @@ fn run(options: Options) -> u8 {
     :correct(name, east, north, height) => {
       var opened = open_job(folder)
       recorder.record_and_reply(edit opened, :correct(Marker { name, east, north, height }))
+    }
+    :grid(grid) => {
+      var opened = open_job(folder)
+      recorder.record_and_reply(edit opened, :grid(grid))
     }
     :status => io.write_stdout(messages.status(open_job(folder).job.survey))
     :export(destination) => return export_lists(folder, destination.path())

@@ -365,9 +365,50 @@ test "a fixed scale reaches the whole job, and doesn't end the check that's goin
   })
 }
 
+test "both helps list `grid`, and a grid that's wrong saves nothing" with scenarios {
+  wrong = each("0.9899", "1.0101", "0.999250001", "-1", "UTM", "ground 1")
+  with_job(() => {
+    expect run_command("--help").stdout.contains("\n  grid GRID ")
+    expect run_command("site grid {wrong}") is CommandResult { exit_code: 2, stdout: "", .. }
+    expect run_command("site grid").exit_code == 2
+
+    result = record_lines("help\ngrid {wrong}\n")
+    expect result.exit_code == 1 and result.stderr.starts_with("line 2 wasn't saved: ")
+    expect result.stdout.starts_with("saved 7: ") and not result.stdout.contains("saved 8")
+    expect result.stdout.contains("\ngrid GRID ")
+  })
+}
+
+test "a grid from another terminal reaches a recorder in the middle of a check" with scenarios {
+  with_job(() => {
+    session = start_command("site record")
+    session.type_text("check A 0 90 30 1.5\n")
+    expect becomes_true(1s, () => session.stdout().contains("saved 8: A fits"))
+    expect run_command("site grid 1.0002")
+      == CommandResult { stdout: "saved 9: Recalculated 1 setup.\n" }
+
+    session.type_text("check B 90 90 40 1.5\ngrid ground\n")
+    session.close_input()
+    expect session.wait_for_exit(1s) == 0
+    expect session.stdout().lines()[2..] == [
+      "saved 10: The instrument hasn't moved. 1 point confirmed. Setup 1 continues.",
+      "saved 11: Recalculated 1 setup. 1 point moved, by up to 6.4 mm.",
+    ]
+  })
+}
+
+test "whatever fails, a new grid reaches both setups or neither" with scenarios {
+  with_traverse(() => {
+    check_all_or_nothing("site grid 1.0002", reads: ["site status"], ignored_files: [
+      "site/journal",
+    ])
+  })
+}
+
 table Concurrent | arguments: Str {
   correct_a      | "site correct A 100 230 50.01"
   correct_b      | "site correct B 140 200 50.02"
+  grid           | "site grid 1.0002"
   record         | "site record"
   status         | "site status"
   export         | "site export out"

@@ -59,7 +59,8 @@ pub fn fix_a_direction(sightings: [MarkerSighting], tolerance: Tolerance) -> Boo
 }
 
 fn pose_from(sightings: [MarkerSighting], grid: Grid) -> Pose {
-  geometry.resect(sightings.map(sighting => sighting.reference), grid.scale())
+  references = sightings.map(sighting => sighting.reference)
+  geometry.resect(references, grid.scale_at(references))
 }
 
 pub fn judge(sightings: [MarkerSighting], tolerance: Tolerance, grid: Grid) -> Verdict {

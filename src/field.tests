@@ -66,3 +66,12 @@ pub fn is_at(found: Position?, truth: Position) -> Bool {
     and F64(position.north - truth.north).abs() < 0.001
     and F64(position.height - truth.height).abs() < 0.001
 }
+
+// The ticket's formula for the scale of UTM, in its own words and before it's rounded.
+pub fn utm_scale_at(markers: [Position]) -> F64 {
+  count = F64(markers.size)
+  east = (markers.sum(marker => F64(marker.east)) / count).clamp(100_000.0, 900_000.0)
+  height = (markers.sum(marker => F64(marker.height)) / count).clamp(-500.0, 9_000.0)
+  radius = 6_371_000.0
+  0.9996 * (1.0 + (east - 500_000.0).powi(2) / (2.0 * radius.powi(2))) * radius / (radius + height)
+}

@@ -1,10 +1,10 @@
 // The grid that a job's coordinates are on, which says how long a level metre is on the map.
 import json { Json }
-import ./geometry { Ratio, Scale }
+import ./geometry { Metres, Ratio, Reference, Scale }
 
-pub type Grid = ground | fixed(Scale)
+pub type Grid = ground | fixed(Scale) | utm
 
-pub const choices = "`ground`, or a scale from 0.99 to 1.01 with at most 8 decimals"
+pub const choices = "`ground`, `utm` or a scale from 0.99 to 1.01 with at most 8 decimals"
 
 pub Grid is Json
 
@@ -13,6 +13,7 @@ pub Grid is Shown {
     match self {
       :ground => "ground"
       :fixed(scale) => "{scale}"
+      :utm => "utm"
     }
   }
 }
@@ -23,14 +24,52 @@ pub Grid is FromText {
   fn read(word: Str) -> Grid? {
     match word {
       "ground" => :ground
+      "utm" => :utm
       else => :fixed(try Scale.of(try Ratio.read(word)))
     }
   }
 }
 
-pub fn Grid.scale(self) -> Scale {
+// Returns the scale of a setup or a check that has these markers.
+pub fn Grid.scale_at(self, markers: [Reference]) -> Scale {
+  require markers.size > 0
+
   match self {
     :ground => 1
     :fixed(scale) => scale
+    :utm => utm_scale(markers)
   }
+}
+
+const earth_radius: Metres = 6_371_000
+const central_east: Metres = 500_000
+const central_scale: Scale = 0.9996
+
+// UTM's limits, ends included.
+const min_east: Metres = 100_000
+const max_east: Metres = 900_000
+const min_height: Metres = -500
+const max_height: Metres = 9_000
+
+// This is 0.9996 × (1 + x² / 2R²) × R / (R + H), where x is the mean east from the zone's middle
+// and H is the mean height. A promoted marker can be outside UTM's limits, so the means stop there.
+//
+// The formula has only ratios of lengths, so it uses totals in place of means. That keeps it exact
+// until it's rounded, whatever order the markers come in.
+fn utm_scale(markers: [Reference]) -> Scale {
+  count = i128(markers.size)
+  east = markers
+    .sum(marker => i128(marker.position.east.units))
+    .clamp(count * min_east.units, count * max_east.units)
+  height = markers
+    .sum(marker => i128(marker.position.height.units))
+    .clamp(count * min_height.units, count * max_height.units)
+  offset = east - count * central_east.units
+  radius = count * earth_radius.units
+  units = (2 * radius * radius + offset * offset).mul_div(
+    central_scale.units,
+    2 * radius * (radius + height),
+    :half_up,
+  ) else panic("the scale is near 1")
+  Ratio.units(Int(units))
 }

@@ -10,7 +10,7 @@ pub const help = """
     moved                             say that you've moved the tripod
     promote POINT                     make a confirmed point a marker
     correct MARKER EAST NORTH HEIGHT  put a marker's coordinates right
-    grid GRID                         put the whole job on a grid: ground or a scale
+    grid GRID                         put the whole job on a grid: ground, utm or a scale
     A READING is HORIZONTAL ZENITH DISTANCE TARGET_HEIGHT, in degrees and metres.
     """
 

@@ -26,7 +26,7 @@ type Command =
   | record
   // put a marker's coordinates right
   | correct(marker: Name, east: Coordinate, north: Coordinate, height: Coordinate)
-  // put the whole job on a grid: ground or a scale
+  // put the whole job on a grid: ground, utm or a scale
   | grid(grid: Grid)
   // say where the job stands
   | status

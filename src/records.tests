@@ -38,6 +38,7 @@ test "every kind of event reads back exactly as it was saved" {
     :moved,
     :restart,
     :grid(:ground),
+    :grid(:utm),
     :grid(:fixed(0.99922132)),
   ]
 

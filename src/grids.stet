@@ -1,6 +1,6 @@
 // The grid that a job's coordinates are on, which says how long a level metre is on the map.
 import json { Json }
-import ./geometry { Metres, Ratio, Reference, Scale }
+import ./geometry { Metres, Position, Ratio, Reference, Scale }
 
 pub type Grid = ground | fixed(Scale) | utm
 
@@ -50,6 +50,12 @@ const min_east: Metres = 100_000
 const max_east: Metres = 900_000
 const min_height: Metres = -500
 const max_height: Metres = 9_000
+
+pub const utm_limits = "an east from 100,000 to 900,000 and a height from -500 to 9,000"
+
+pub fn could_be_utm(position: Position) -> Bool {
+  min_east <= position.east <= max_east and min_height <= position.height <= max_height
+}
 
 // This is 0.9996 × (1 + x² / 2R²) × R / (R + H), where x is the mean east from the zone's middle
 // and H is the mean height. A promoted marker can be outside UTM's limits, so the means stop there.

@@ -3,7 +3,7 @@
 // Coordinates are never patched. A correction is one more event, and the whole survey is then
 // worked out afresh, as if the marker had been right all along. So it can't reach only some of
 // them. The same goes for a change of grid.
-import ./events { Event }
+import ./events { Event, Marker }
 import ./geometry { Metres, Position, Tolerance }
 import ./grids { Grid }
 import ./survey { Report, Survey }
@@ -153,10 +153,15 @@ fn compare(was: Survey, now: Survey) -> Recalculation {
   changes
 }
 
-pub table Refusal | text: Str {
-  marker_exists   | "there's already a marker of that name, so use `correct` to change it"
-  no_such_marker  | "there's no marker of that name"
-  not_confirmed   | "only a confirmed point can become a marker"
+pub type Refusal = marker_exists | no_such_marker | not_confirmed | outside_utm(marker: Text)
+
+pub fn Refusal.text(self) -> Text {
+  match self {
+    :marker_exists => "there's already a marker of that name, so use `correct` to change it"
+    :no_such_marker => "there's no marker of that name"
+    :not_confirmed => "only a confirmed point can become a marker"
+    :outside_utm(marker) => "UTM needs {grids.utm_limits}, and marker {marker} is outside that"
+  }
 }
 
 // Says why an event makes no sense, if it doesn't. A sighting is never refused.
@@ -164,12 +169,42 @@ pub fn Job.refusal(self, event: Event) -> Refusal? {
   claim if event is :check(_) | :point(_) { result is none }
 
   match event {
-    :marker(marker) => if @survey.markers.has(marker.name) { :marker_exists } else { none }
-    :correct(marker) => if @survey.markers.has(marker.name) { none } else { :no_such_marker }
+    :marker(marker) => if @survey.markers.has(marker.name) {
+      :marker_exists
+    } else {
+      @off_the_grid(marker)
+    }
+    :correct(marker) => if @survey.markers.has(marker.name) {
+      @off_the_grid(marker)
+    } else {
+      :no_such_marker
+    }
     :promote(name) => {
       if @survey.marker_position(name) is not none { return :marker_exists }
       if @survey.position_of(name) is none { :not_confirmed } else { none }
     }
-    :check(_) | :point(_) | :moved | :restart | :grid(_) => none
+    :grid(:utm) => :outside_utm(try @first_outside_utm())
+    :check(_) | :point(_) | :moved | :restart | :grid(:ground | :fixed(_)) => none
   }
+}
+
+fn Job.off_the_grid(self, marker: Marker) -> Refusal? {
+  if @survey.grid is not :utm or grids.could_be_utm(marker.position()) { return none }
+  :outside_utm(marker.name)
+}
+
+// A marker that was only promoted doesn't count, since the grid itself decides where that is.
+fn Job.first_outside_utm(self) -> Text? {
+  var typed_in = Set<Text>()
+  for event in @events {
+    if event is :marker(marker) | :correct(marker) { typed_in.add(marker.name) }
+  }
+
+  for name, place in @survey.markers {
+    if typed_in.has(name) and place is some(position) and not grids.could_be_utm(position) {
+      return name
+    }
+  }
+
+  none
 }

@@ -190,3 +190,40 @@ test "a setup is recalculated if its scale changes, though it stays just where i
   expect job.add(:grid(:fixed(1.00000001))) is :recalculated(Recalculation { setups: 2, .. })
   expect job.survey.setups.map(setup => setup.pose.station) == stations
 }
+
+test "UTM's limits include their ends, and hold a marker only while the grid is utm" {
+  (east, is_east_within): (Metres, Bool) =
+    each((99_999.9999, false), (100_000, true), (900_000, true), (900_000.0001, false))
+  (height, is_height_within): (Metres, Bool) =
+    each((-500.0001, false), (-500, true), (9000, true), (9000.0001, false))
+  marker = marker_at("M", at(east, -1, height))
+  expected: Refusal? = if is_east_within and is_height_within { none } else { :outside_utm("M") }
+  expect Job.new(0.02, [:marker(marker)]).refusal(:grid(:utm)) == expected
+
+  var job = Job.new(0.02, [:grid(:utm)])
+  expect job.refusal(:marker(marker)) == expected
+  _ = job.add(:marker(marker_at("M", at(612_000, 8_400_000, 3400))))
+  expect job.refusal(:correct(marker)) == expected
+  _ = job.add(:grid(each(:ground, :fixed(0.99925))))
+  expect job.refusal(:correct(marker)) is none
+}
+
+test "utm is refused for the first marker that's now outside, unless it was only promoted" {
+  tripod = Tripod { station: at(899_990, 0, 1.5), zero: 0.0, scale: 1.00157 }
+  (a, b, beyond) = (at(899_990, 30, 0), at(899_950, 0, 0), at(900_010, 0, 0))
+  round = [tripod.check("A", a), tripod.check("B", b)]
+  start: List<Event> = [:grid(:utm), :marker(marker_at("A", a)), :marker(marker_at("B", b))]
+  var job = Job.new(0.02, start + round + [tripod.point("P", beyond)] + round)
+  expect job.refusal(:promote("P")) is none
+  _ = job.add(:promote("P"))
+  expect is_at(job.survey.marker_position("P"), beyond) and job.refusal(:grid(:utm)) is none
+
+  _ = job.add(:grid(:ground))
+  _ = job.add(:marker(marker_at("C", beyond)))
+  expect job.refusal(:grid(:utm)) == :outside_utm("C")
+  _ = job.correct("P", beyond)
+  expect job.refusal(:grid(:utm)) == :outside_utm("P")
+  _ = job.correct("P", a)
+  _ = job.correct("C", b)
+  expect job.refusal(:grid(:utm)) is none
+}

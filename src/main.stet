@@ -128,7 +128,7 @@ fn main() -> u8 {
   options = cli.read<Options>("survey") catch e { return cli.report(e) }
   run(options) catch e {
     match e {
-      Refusal(refusal) => report(refused, refusal.text)
+      Refusal(refusal) => report(refused, refusal.text())
       JournalError(:replaced) => report(storage_failed, JournalError.replaced.text)
       JournalError(reason) => report(refused, reason.text)
       Damage(damage) => report(storage_failed, "{damage}")

@@ -405,6 +405,33 @@ test "whatever fails, a new grid reaches both setups or neither" with scenarios 
   })
 }
 
+test "a command that's refused for UTM's limits names the marker, and saves nothing"
+    with scenarios {
+  refusal = CommandResult {
+    exit_code: 1,
+    stderr: "survey: UTM needs an east from 100,000 to 900,000 and a height from -500 to 9,000, and marker B is outside that\n",
+  }
+
+  with_job(() => {
+    expect run_command("site correct A 612000 8400100 3400").exit_code == 0
+    expect run_command("site grid utm") == refusal
+    expect run_command("site correct B 612080 8400000 3400").stdout.starts_with("saved 8: ")
+    expect run_command("site grid utm").stdout.starts_with("saved 9: ")
+
+    saved = scenarios.read_file("site/journal")
+    expect run_command("site correct B 8400000 612080 3400") == refusal
+    expect scenarios.read_file("site/journal") == saved
+  })
+}
+
+test "of `grid utm` and a marker that can't be UTM at once, only one is saved" with scenarios {
+  scenarios.run(main, autostart: false, () => {
+    expect run_command("site init") == CommandResult {}
+    _ = record_lines("marker A 612000 8400100 3400\n")
+    check_concurrent("site grid utm", "site correct A 8400100 612000 3400", reads: ["site status"])
+  })
+}
+
 table Concurrent | arguments: Str {
   correct_a      | "site correct A 100 230 50.01"
   correct_b      | "site correct B 140 200 50.02"

@@ -38,7 +38,7 @@ fn handle_line(edit journal: Journal, line: [u8], is_whole: Bool) -> Text? {
     :record(event) => {
       // A cable that's pulled out can turn a target height of 1.55 into 1.5.
       if not is_whole { return Mistake.cut_off.text }
-      record_and_reply(edit journal, event) catch Refusal(refusal) { return refusal.text }
+      record_and_reply(edit journal, event) catch Refusal(refusal) { return refusal.text() }
     }
   }
 

@@ -8,7 +8,11 @@ import ./geometry { Metres, Position, Tolerance }
 import ./grids { Grid }
 import ./survey { Report, Survey }
 
-pub type Job { pub readonly events: List<Event>, pub readonly survey: Survey }
+pub type Job {
+  pub readonly events: List<Event>,
+  pub readonly survey: Survey,
+  pub readonly has_had_grid: Bool,
+}
   // The survey has taken in every event, the latest correction of every marker and the latest grid.
   claim @survey.event_count == @events.size
   claim every name: Text {
@@ -16,9 +20,10 @@ pub type Job { pub readonly events: List<Event>, pub readonly survey: Survey }
   }
 
   claim @survey.grid == (latest_grid(@events) else :ground)
+  claim @has_had_grid == (latest_grid(@events) is not none)
 
-  // It's exactly what the events give from the start, with those known all along. So
-  // it keeps nothing that was worked out before one of them, however indirectly.
+  // It's exactly what the events give from the start, with those corrections and that grid known
+  // all along. So it keeps nothing that was worked out before one of them, however indirectly.
   claim identical(
     survey_after(@events, @survey.tolerance, @survey.corrections, @survey.grid),
     @survey,
@@ -64,7 +69,8 @@ pub fn Job.new(tolerance: Tolerance, take events: List<Event>) -> Job {
   claim result.events == old events and result.survey.tolerance == tolerance
 
   survey = replay(tolerance, events)
-  Job { events, survey }
+  has_had_grid = chosen_grid(events) is not none
+  Job { events, survey, has_had_grid }
 }
 
 fn latest_corrections(events: [Event]) -> Map<Text, Position> {
@@ -122,6 +128,7 @@ pub fn Job.add(edit self, event: Event) -> Outcome {
   claim @survey.tolerance == old @survey.tolerance
 
   @events.push(event)
+  if event is :grid(_) { @has_had_grid = true }
   if event is not :correct(_) | :grid(_) { return :applied(@survey.apply(event)) }
   corrected = replay(@survey.tolerance, @events)
   recalculation = compare(@survey, corrected)

@@ -432,6 +432,23 @@ test "of `grid utm` and a marker that can't be UTM at once, only one is saved" w
   })
 }
 
+test "a marker that could be UTM gets a reminder, until the job has had any grid" with scenarios {
+  grid = each("ground", "1", "utm")
+  scenarios.run(main, autostart: false, () => {
+    expect run_command("site init") == CommandResult {}
+    lines = "marker A 8400000 612000 3400\ngrid utm\nmarker B 100000 0 9000\ncorrect A 612000 0 0\n"
+    expect record_lines("{lines}grid {grid}\nmarker C 612000 0 0\n").stdout.lines()[1..] == [
+      "saved 2: A is a marker.",
+      "saved 3: B is a marker. If that's UTM, enter `grid utm`.",
+      "saved 4: Recalculated 0 setups.",
+      "saved 5: Recalculated 0 setups.",
+      "saved 6: C is a marker.",
+    ]
+
+    expect record_lines("marker D 612000 0 0\n").stdout.lines()[1] == "saved 8: D is a marker."
+  })
+}
+
 table Concurrent | arguments: Str {
   correct_a      | "site correct A 100 230 50.01"
   correct_b      | "site correct B 140 200 50.02"

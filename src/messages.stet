@@ -1,17 +1,23 @@
 // What the operator is told.
 import ./events { Event }
 import ./geometry { Metres, Position }
-import ./job { Outcome, Recalculation }
+import ./grids
+import ./job { Job, Outcome, Recalculation }
 import ./survey { Finding, Report, Setup, Survey, Suspect }
 
-// Says in one line what an event did. `survey` is as the event left it.
-pub fn reply(event: Event, outcome: Outcome, survey: Survey) -> Text {
+// Says in one line what an event did. `job` is as the event left it.
+pub fn reply(event: Event, outcome: Outcome, job: Job) -> Text {
+  survey = job.survey
   report = match outcome {
     :applied(applied) => applied
     :recalculated(changes) => return describe_recalculation(changes)
   }
 
   sentences: List<Text> = match event {
+    :marker(marker) if not job.has_had_grid and grids.could_be_utm(marker.position()) => [
+      "{marker.name} is a marker.",
+      "If that's UTM, enter `grid utm`.",
+    ]
     :marker(marker) | :correct(marker) => ["{marker.name} is a marker."]
     :promote(name) => ["{name} is a marker."]
     :check(sighting) => {

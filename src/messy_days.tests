@@ -271,7 +271,7 @@ fn play(entered: [Mistake; 3], steps: [Step], noises: [Noise]) -> Job {
     day.push(Done { step, lift, ground })
     now = Model.of(entered, day)
     expect_same_lists(job, now)
-    reply = messages.reply(event, outcome, job.survey)
+    reply = messages.reply(event, outcome, job)
     expect_news(" " + reply, event, was, now)
     if step is :sight(place) and now.markers.get(place) is some(some(_)) {
       expect_blame(reply, now)

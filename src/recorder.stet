@@ -50,6 +50,6 @@ pub fn record_and_reply(edit journal: Journal, event: Event) {
   claim before io.write_stdout(_) { Journal.record(_, event) returned _ }
 
   outcome = journal.record(event)
-  survey = journal.job.survey
-  io.write_stdout("saved {survey.event_count}: {messages.reply(event, outcome, survey)}\n")
+  job = journal.job
+  io.write_stdout("saved {job.survey.event_count}: {messages.reply(event, outcome, job)}\n")
 }

@@ -449,6 +449,134 @@ test "a marker that could be UTM gets a reminder, until the job has had any grid
   })
 }
 
+// At Andamarca, 100 m on the ground is 99.922 m on the grid. The wall is confirmed and promoted
+// once the job is on UTM, and the stair is awaiting a check.
+fn at_andamarca(scene: fn()) {
+  scenarios.run(main, autostart: false, () => {
+    expect run_command("site init") == CommandResult {}
+    first = record_lines("""
+      marker A 612000 8400099.9221 3400
+      marker B 612079.9377 8400000 3400
+      check A 0 90 100 1.5
+      check B 90 90 80 1.5
+      point wall 180 90 60 1.5
+      check A 0 90 100 1.5
+      check B 90 90 80 1.5
+      grid utm
+      promote wall
+      point stair 270 60 40 1.5
+
+      """)
+    expect first.exit_code == 0 and first.stdout == """
+      saved 1: Enter at least two known markers, or `help`.
+      saved 2: A is a marker. If that's UTM, enter `grid utm`.
+      saved 3: B is a marker. If that's UTM, enter `grid utm`.
+      saved 4: A is sighted. Sight another marker, well apart from it.
+      saved 5: The markers disagree, by up to 49.9 mm. Sight them again, correct one, or start afresh with `moved`.
+      saved 6: wall has no check before it, so measure it again. Sight two markers to solve a setup.
+      saved 7: A is sighted. Sight another marker, well apart from it.
+      saved 8: The markers disagree, by up to 49.9 mm. Sight them again, correct one, or start afresh with `moved`.
+      saved 9: Recalculated 1 setup. 1 point newly confirmed.
+      saved 10: wall is a marker.
+      saved 11: stair is awaiting a check.
+      1 point awaiting a check.
+
+      """
+    scene()
+  })
+}
+
+test "markers that disagree on the ground confirm a point once the job is on UTM" with scenarios {
+  at_andamarca(() => {
+    expect run_command("site status").stdout == """
+      Tolerance: 20.0 mm
+      Grid: utm
+      Marker A: E 612000.0000 N 8400099.9221 H 3400.0000
+      Marker B: E 612079.9377 N 8400000.0000 H 3400.0000
+      Marker wall: E 612000.0000 N 8399940.0467 H 3400.0000
+      Setup 1: E 612000.0000 N 8400000.0000 H 3401.5000, from A B, scale 0.99922132
+      Points: 1 confirmed, 1 awaiting a check, 0 to measure again
+
+      """
+  })
+}
+
+test "a job goes from one grid to another and back to UTM, and its scales follow its markers"
+    with scenarios {
+  at_andamarca(() => {
+    second = record_lines("""
+      check A 0 90 100 1.5
+      grid 0.99925
+      check B 90 90 80 1.5
+      promote stair
+      moved
+      check wall 90 90 34.641 1.5
+      check stair 0 90 60 -18.5
+
+      """)
+    expect second.exit_code == 0 and second.stdout == """
+      saved 12: 1 point awaiting a check. Sight two markers to show whether the instrument is still on setup 1.
+      saved 13: A fits setup 1, off by 0.0 mm. Sight another.
+      saved 14: Recalculated 1 setup. 1 point moved, by up to 3.4 mm.
+      saved 15: The instrument hasn't moved. 1 point confirmed. Setup 1 continues.
+      saved 16: stair is a marker.
+      saved 17: Sight two markers to solve a setup.
+      saved 18: wall is sighted. Sight another marker, well apart from it.
+      saved 19: Solved setup 2 at E 611965.3839 N 8399940.0435 H 3401.5000. Measure points.
+
+      """
+    expect run_command("site grid ground") == CommandResult {
+      stdout: "saved 20: Recalculated 0 setups. 2 points no longer confirmed.\n",
+    }
+
+    third = record_lines("""
+      marker C 8400000 612000 3400
+      grid utm
+      correct C 612000 8399900 3400
+      grid utm
+      marker D 99999.9999 8400000 3400
+      correct A 612000 8400099.9221 9000.0001
+      grid 1.0101
+      marker D 900000 8400000 -500
+      correct A 612000 8400099.9221 3400.01
+
+      """)
+    expect third.exit_code == 1 and third.stdout == """
+      saved 21: Sight two markers to solve a setup.
+      saved 22: C is a marker.
+      saved 23: Recalculated 0 setups.
+      saved 24: Recalculated 2 setups. 2 points newly confirmed.
+      saved 25: D is a marker.
+      saved 26: Recalculated 2 setups. 2 points moved, by up to 5.0 mm.
+
+      """
+    expect third.stderr.lines().map(line => line.contains("UTM")) == [true, true, true, false]
+    expect run_command("site status").stdout == """
+      Tolerance: 20.0 mm
+      Grid: utm
+      Marker A: E 612000.0000 N 8400099.9221 H 3400.0100
+      Marker B: E 612079.9377 N 8400000.0000 H 3400.0000
+      Marker wall: E 612000.0000 N 8399940.0467 H 3400.0050
+      Marker stair: E 611965.3860 N 8400000.0000 H 3420.0050
+      Marker C: E 612000.0000 N 8399900.0000 H 3400.0000
+      Marker D: E 900000.0000 N 8400000.0000 H -500.0000
+      Setup 1: E 612000.0000 N 8400000.0000 H 3401.5050, from A B, scale 0.99922132
+      Setup 2: E 611965.3860 N 8399940.0468 H 3401.5050, from wall stair, scale 0.99921959
+      Points: 2 confirmed, 0 awaiting a check, 0 to measure again
+
+      """
+    expect run_command("site grid 0.9899") is CommandResult { exit_code: 2, stdout: "", .. }
+
+    expect run_command("site export out").stdout == "2 confirmed, 0 to measure again\n"
+    expect scenarios.read_file("out/setups.csv") == """
+      setup,east,north,height,zero_bearing,markers,scale
+      1,612000.0000,8400000.0000,3401.5050,359.99999,A B,0.99922132
+      2,611965.3860,8399940.0468,3401.5050,0.00003,wall stair,0.99921959
+
+      """
+  })
+}
+
 table Concurrent | arguments: Str {
   correct_a      | "site correct A 100 230 50.01"
   correct_b      | "site correct B 140 200 50.02"

@@ -24,6 +24,9 @@ pub type Check {
   // Its pose is worked out from those sightings on that grid, and from nothing else.
   claim identical(pose_from(@sightings, @grid), @pose)
 
+  // Its scale is the one that the grid has at those markers.
+  claim grids.is_scale_at(@pose.scale, @grid, @sightings.map(sighting => sighting.reference))
+
   // Each was seen where it's known to be.
   claim every sighting in @sightings { is_seen_in_place(sighting, @pose, @tolerance) }
 

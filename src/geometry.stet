@@ -105,12 +105,20 @@ pub fn Pose.locate(self, reading: Reading) -> Position {
   @station.vector().plus(reading.offset(@orientation, @scale)).position()
 }
 
+// Nothing calls this: its claim is the point.
+pub fn height_ignores_scale(pose: Pose, scale: Scale, reading: Reading) -> Bool {
+  claim result
+
+  Pose { ..pose, scale }.locate(reading).height == pose.locate(reading).height
+}
+
 // Returns the bearing of the instrument's zero, in degrees from 0 to 360.
 pub fn Pose.zero_bearing(self) -> F64 { @orientation.to_degrees().floor_mod(360.0) }
 
 // Returns the pose that puts the targets nearest to their known positions, by least squares.
 pub fn resect(references: [Reference], scale: Scale) -> Pose {
   require references.size >= 2
+  claim result.scale == scale
 
   known_centre = mean(references.map(each => each.position.vector()))
   seen_centre = mean(references.map(each => each.reading.offset(0.0, scale)))

@@ -1,6 +1,6 @@
 // The grid that a job's coordinates are on, which says how long a level metre is on the map.
 import json { Json }
-import ./geometry { Metres, Position, Ratio, Reference, Scale }
+import ./geometry { Metres, Position, Ratio, Reference, Scale, square }
 
 pub type Grid = ground | fixed(Scale) | utm
 
@@ -30,9 +30,29 @@ pub Grid is FromText {
   }
 }
 
+pub spec fn is_scale_at(scale: Scale, grid: Grid, markers: [Reference]) -> Bool {
+  match grid {
+    :ground => scale == 1
+    :fixed(chosen) => scale == chosen
+    :utm => is_utm_scale(scale, markers)
+  }
+}
+
+// The scale is within half an eighth decimal of UTM's formula, whose fractions are multiplied out.
+pub spec fn is_utm_scale(scale: Scale, markers: [Reference]) -> Bool {
+  metre = 10_000 * markers.size  // in a total of the markers' units
+  east = min(max(markers.sum(each => each.position.east.units), 100_000 * metre), 900_000 * metre)
+  height = min(max(markers.sum(each => each.position.height.units), -500 * metre), 9_000 * metre)
+  radius = 6_371_000 * metre
+  above = 99_960_000 * (2 * square(radius) + square(east - 500_000 * metre))
+  below = 2 * radius * (radius + height)
+  -below <= 2 * (scale.units * below - above) <= below
+}
+
 // Returns the scale of a setup or a check that has these markers.
 pub fn Grid.scale_at(self, markers: [Reference]) -> Scale {
   require markers.size > 0
+  claim is_scale_at(result, self, markers)
 
   match self {
     :ground => 1
@@ -63,6 +83,9 @@ pub fn could_be_utm(position: Position) -> Bool {
 // The formula has only ratios of lengths, so it uses totals in place of means. That keeps it exact
 // until it's rounded, whatever order the markers come in.
 fn utm_scale(markers: [Reference]) -> Scale {
+  require markers.size > 0
+  claim is_utm_scale(result, markers)
+
   count = i128(markers.size)
   east = markers
     .sum(marker => i128(marker.position.east.units))

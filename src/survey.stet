@@ -170,6 +170,15 @@ pub type Survey {
       and are_up_to_date(setup.solved_by.sightings, @markers)
   }
 
+  // They're all on the one grid.
+  claim every setup in @setups { setup.solved_by.grid == @grid }
+  claim if @standing is :restarted(before) | :checked(before) { before.check.grid == @grid }
+  claim every _, point in @settled {
+    if point.fate is :confirmed(found) {
+      found.before.check.grid == @grid and found.after.check.grid == @grid
+    }
+  }
+
   // A confirmed point was measured from the setup that's listed under its number. Only the newest
   // setup can still be refined, and that one has no points.
   claim every _, point in @settled {
@@ -341,6 +350,11 @@ pub fn Survey.apply(edit self, event: Event) -> Report {
   claim identical(@corrections, old @corrections) and @tolerance == old @tolerance
   claim @grid == old @grid
   claim @last_restart == if event is :restart { @event_count } else { old @last_restart }
+
+  // A `grid` only takes up a number here, so it ends no check, and an earlier one leaves no trace.
+  claim if event is :grid(_) {
+    identical(self, Survey { ..old self, event_count: @event_count })
+  }
 
   // No point is ever lost or made up.
   claim every name: Text {
@@ -606,6 +620,7 @@ fn Survey.judge_again(edit self, whole: Frozen<SetupCheck>?) -> Size {
   proved require if whole is some(after) {
     identical(@standing.setup(), after.setup)
       and after.check.tolerance == @tolerance
+      and after.check.grid == @grid
       and after.check.sightings == @round.sightings
   }
 
@@ -655,6 +670,7 @@ fn Survey.reject_awaiting(edit self, doubt: Doubt) -> Size {
 fn Survey.solve_setup(edit self, take check: Check, previous: Setup?) -> Finding {
   proved require @awaiting.is_empty() and @round.judged.is_empty()
   proved require check.tolerance == @tolerance and check.sightings == @round.sightings
+  proved require check.grid == @grid
   claim @standing is :checked(latest) and latest.check.sightings == @round.sightings
 
   is_refinement = @round.has_solved_setup
@@ -669,6 +685,7 @@ fn Survey.solve_setup(edit self, take check: Check, previous: Setup?) -> Finding
 fn Survey.continue_setup(edit self, take passed: SetupCheck, is_further: Bool) -> Report {
   proved require identical(@standing.setup(), passed.setup) and not @round.has_solved_setup
   proved require passed.check.tolerance == @tolerance and passed.check.sightings == @round.sightings
+  proved require passed.check.grid == @grid
   claim result.finding is some(:same_setup(_))
   claim @standing is :checked(latest) and latest.check.sightings == @round.sightings
   claim only_settles(old self, self) and keeps_judging(old self, self)
@@ -685,6 +702,8 @@ fn Survey.continue_setup(edit self, take passed: SetupCheck, is_further: Bool) -
           is_vouched_for(point.shot, found, @tolerance)
             and are_up_to_date(found.before.check.sightings, @markers)
             and are_up_to_date(found.after.check.sightings, @markers)
+            and found.before.check.grid == @grid
+            and found.after.check.grid == @grid
             and is_listed(found.before.setup, @setups)
         }
       }

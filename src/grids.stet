@@ -73,7 +73,13 @@ const max_height: Metres = 9_000
 
 pub const utm_limits = "an east from 100,000 to 900,000 and a height from -500 to 9,000"
 
+pub spec fn is_within_utm(position: Position) -> Bool {
+  100_000 <= position.east <= 900_000 and -500 <= position.height <= 9_000
+}
+
 pub fn could_be_utm(position: Position) -> Bool {
+  claim result == is_within_utm(position)
+
   min_east <= position.east <= max_east and min_height <= position.height <= max_height
 }
 

@@ -171,9 +171,30 @@ pub fn Refusal.text(self) -> Text {
   }
 }
 
+spec fn is_typed_in(events: [Event], name: Text) -> Bool {
+  any event in events {
+    event is :marker(marker) | :correct(marker) and marker.name == name
+  }
+}
+
+spec fn Job.could_be_on_utm(self) -> Bool {
+  every name, place in @survey.markers {
+    if is_typed_in(@events, name) and place is some(position) { grids.is_within_utm(position) }
+  }
+}
+
 // Says why an event makes no sense, if it doesn't. A sighting is never refused.
 pub fn Job.refusal(self, event: Event) -> Refusal? {
   claim if event is :check(_) | :point(_) { result is none }
+
+  // Only UTM has limits, and they hold just the markers that the operator has typed in.
+  claim if event is :grid(grid) { (result is none) == (grid is not :utm or @could_be_on_utm()) }
+  claim if event is :promote(_) { result is not some(:outside_utm(_)) }
+  claim if event is :marker(marker) | :correct(marker) {
+    (result is none)
+      == (@survey.markers.has(marker.name) == (event is :correct(_))
+        and (@survey.grid is not :utm or grids.is_within_utm(marker.position())))
+  }
 
   match event {
     :marker(marker) => if @survey.markers.has(marker.name) {
@@ -202,8 +223,12 @@ fn Job.off_the_grid(self, marker: Marker) -> Refusal? {
 
 // A marker that was only promoted doesn't count, since the grid itself decides where that is.
 fn Job.first_outside_utm(self) -> Text? {
+  claim (result is none) == @could_be_on_utm()
+
   var typed_in = Set<Text>()
-  for event in @events {
+  for index, event in @events {
+    invariant every name: Text { typed_in.has(name) == is_typed_in(@events[..index], name) }
+
     if event is :marker(marker) | :correct(marker) { typed_in.add(marker.name) }
   }
 

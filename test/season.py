@@ -1,9 +1,11 @@
 #!/usr/bin/env python3
 """Puts a long season through the built program: 100,000 points from 200 setups, at coordinates the
 size of UTM's, read with an instrument's noise. One marker is entered wrongly, and then corrected.
+The season is played at ground scale, and again on UTM, which is only chosen at the end.
 
 The journal is written here, since recording it would wait for the disk 100,000 times."""
 import csv
+import filecmp
 import json
 import math
 import os
@@ -12,6 +14,7 @@ import subprocess
 import zlib
 
 PROGRAM = os.environ["PROGRAM"]
+TOP = os.getcwd()
 A, B = (812000.0, 8523000.0, -20.0), (812200.0, 8523000.0, -8.0)
 rng = random.Random(1)
 
@@ -26,9 +29,9 @@ def somewhere():
     return (A[0] + rng.uniform(0, 200), A[1] + rng.uniform(10, 100), rng.uniform(-30, 0))
 
 
-def sighting(name, station, zero, ground):
+def sighting(name, station, zero, ground, scale):
     east, north, rise = (ground[axis] - station[axis] for axis in range(3))
-    level = math.hypot(east, north)
+    level = math.hypot(east, north) / scale
     noise = lambda: rng.gauss(0, 2 / 3600)
     reading = {
         "horizontal": f"{(math.degrees(math.atan2(east, north)) - zero + noise()) % 360:.5f}",
@@ -43,7 +46,7 @@ def marker(name, position):
     return {"marker": dict(zip(["name", "east", "north", "height"], [name, *position]))}
 
 
-def errors_in_export(folder):
+def errors_in_export(folder, truth):
     survey("export", folder)
     with open(f"{folder}/confirmed.csv") as file:
         return [
@@ -52,29 +55,56 @@ def errors_in_export(folder):
         ]
 
 
-truth = {}
-events = [marker("A", A), marker("B", (B[0], B[1] + 1, B[2]))]
-for _ in range(200):
-    station, zero = somewhere(), rng.uniform(0, 360)
-    check = lambda: [{"check": sighting(n, station, zero, p)} for n, p in (("A", A), ("B", B))]
-    events += ["moved"] + check()
-    for _ in range(10):
-        for _ in range(50):
-            name = f"P{len(truth)}"
-            truth[name] = somewhere()
-            events.append({"point": sighting(name, station, zero, truth[name])})
-        events += ["restart"] + check()
+def write_season(folder, scale):
+    """Starts a job in a new working folder, and returns where its points really are."""
+    os.mkdir(f"{TOP}/{folder}")
+    os.chdir(f"{TOP}/{folder}")
+    truth = {}
+    events = [marker("A", A), marker("B", (B[0], B[1] + 1, B[2]))]
+    for _ in range(200):
+        station, zero = somewhere(), rng.uniform(0, 360)
+        sight = lambda name, ground: sighting(name, station, zero, ground, scale)
+        check = lambda: [{"check": sight("A", A)}, {"check": sight("B", B)}]
+        events += ["moved"] + check()
+        for _ in range(10):
+            for _ in range(50):
+                name = f"P{len(truth)}"
+                truth[name] = somewhere()
+                events.append({"point": sight(name, truth[name])})
+            events += ["restart"] + check()
 
-survey("init")
-with open("site/journal", "a") as journal:
-    for number, event in enumerate(events, 1):
-        body = json.dumps({"number": number, "time": "2027-01-09T12:00:00Z", "event": event})
-        journal.write(f"{zlib.crc32(body.encode()):08x} {body}\n")
+    survey("init")
+    with open("site/journal", "a") as journal:
+        for number, event in enumerate(events, 1):
+            body = json.dumps({"number": number, "time": "2027-01-09T12:00:00Z", "event": event})
+            journal.write(f"{zlib.crc32(body.encode()):08x} {body}\n")
 
-assert max(errors_in_export("before")) > 0.5
+    return truth
+
+
+def expect_all_in_place(folder, truth):
+    errors = errors_in_export(folder, truth)
+    assert len(errors) == len(truth), len(errors)
+    assert max(errors) < 0.02, max(errors)
+
+
+truth = write_season("ground", scale=1)
+assert max(errors_in_export("before", truth)) > 0.5
 survey("correct", "B", *map(str, B))
 survey("record", lines="moved\n")
 survey("status")
-errors = errors_in_export("after")
-assert len(errors) == len(truth), len(errors)
-assert max(errors) < 0.02, max(errors)
+expect_all_in_place("after", truth)
+
+survey("grid", "utm")
+assert errors_in_export("wrong_grid", truth) == []
+survey("grid", "ground")
+survey("export", "back")
+for name in ("confirmed.csv", "remeasure.csv", "setups.csv"):
+    assert filecmp.cmp(f"after/{name}", f"back/{name}", shallow=False), name
+
+truth = write_season("utm", scale=1.0008)  # UTM's scale at A and B, to two parts in a million
+survey("correct", "B", *map(str, B))
+assert errors_in_export("wrong_grid", truth) == []
+survey("record", lines="grid 0.999\ngrid utm\n")
+survey("status")
+expect_all_in_place("after", truth)

@@ -121,11 +121,12 @@ pub fn resect(references: [Reference], scale: Scale) -> Pose {
   claim result.scale == scale
 
   known_centre = mean(references.map(each => each.position.vector()))
-  seen_centre = mean(references.map(each => each.reading.offset(0.0, scale)))
+  offsets = references.map(each => each.reading.offset(0.0, scale))
+  seen_centre = mean(offsets)
   var sine = 0.0, cosine = 0.0
-  for reference in references {
+  for index, reference in references {
     known = reference.position.vector().minus(known_centre)
-    seen = reference.reading.offset(0.0, scale).minus(seen_centre)
+    seen = offsets[index].minus(seen_centre)
     sine += known.east * seen.north - known.north * seen.east
     cosine += known.east * seen.east + known.north * seen.north
   }

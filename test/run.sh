@@ -1,5 +1,5 @@
 #!/bin/sh
-# Runs README.md's short job through the built program, $PROGRAM, in an empty folder.
+# Runs README.md's two jobs through the built program, $PROGRAM, in an empty folder.
 set -eu
 
 survey() { "$PROGRAM" "$@"; }
@@ -31,4 +31,27 @@ END
 diff - monday/remeasure.csv <<'END'
 point,reason,note,record
 stair,no check after it yet,,10
+END
+
+survey terrace init
+survey terrace record > third <<'END'
+marker A 612000 8400099.9221 3400
+marker B 612079.9377 8400000 3400
+check A 0 90 100 1.5
+check B 90 90 80 1.5
+point wall 180 90 60 1.5
+check A 0 90 100 1.5
+check B 90 90 80 1.5
+END
+
+survey terrace grid utm > on_utm
+survey terrace status >> on_utm
+diff - on_utm <<'END'
+saved 9: Recalculated 1 setup. 1 point newly confirmed.
+Tolerance: 20.0 mm
+Grid: utm
+Marker A: E 612000.0000 N 8400099.9221 H 3400.0000
+Marker B: E 612079.9377 N 8400000.0000 H 3400.0000
+Setup 1: E 612000.0000 N 8400000.0000 H 3401.5000, from A B, scale 0.99922132
+Points: 1 confirmed, 0 awaiting a check, 0 to measure again
 END

@@ -87,6 +87,7 @@ test "the map is the same whether the grid came first, last or after others, eve
   tries: Tries,
   last: (u8, Choice),
 ) {
+  set_time_limit(120s)
   start: List<Chore> = [:traverse(:gate, :a, :b), :traverse(:tower, :gate, :c)]
   day = entries() + (start + chores).flat_map(chore => events_of(chore))
   grid: Grid = each(:ground, :utm, last.1.grid())

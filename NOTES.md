@@ -1,10 +1,7 @@
 # Notes
 
 ## Open questions about the spec
-- Should a `promote` that was refused count once a later `grid` confirms its point? Today it doesn't,
-  as with a correction, since a refused line isn't saved. So rule 10 holds of the lines that were
-  saved: typing the same lines with `grid` last can have a `promote` refused that `grid` first would
-  have accepted, or the reverse. Sightings of that name are then of an unknown marker.
+None.
 
 ## Rules that must always hold
 1. A sighting that the recorder said it saved is never changed or lost, even if the power fails.
@@ -18,9 +15,11 @@
 8. Every existing job opens with the same points in the same places.
 9. A change of grid reaches every coordinate or none, even if the power fails, so no export mixes two
    grids.
-10. My map is the same whether I chose the grid first, last, or after trying others.
+10. The same saved lines give the same map whether I chose the grid first, last, or after trying others.
 11. Changing the grid alters no saved sighting, and going back to `ground` gives just the map that I'd
     have had without any grid.
+12. A `moved` that I take back costs me none of the points that were waiting.
+13. A job that never uses `stayed` has the same map as it had before there was a `stayed`.
 
 ## Other rules that a user would notice
 - The tolerance is a straight distance in three dimensions. It's 20 mm unless `init` sets it, and is
@@ -44,10 +43,20 @@
   it has already seen in place withdraws nothing: if that's now out, the knock came after the check.
 - Moving the tripod without `moved` costs the points that were just confirmed, if the next marker
   is new to the check.
+- `stayed` takes back every `moved` since the last sighting, and no earlier one. It's refused if
+  there's none left. Any saved `check` or `point` is a sighting, even of an unknown marker, and a
+  refused line isn't.
+- `stayed` leaves me as sure of the setup as I'd be without the `moved`, and no surer. After a failed
+  check, or a restart on either side of the `moved`, I'm back on the old setup but have to sight two
+  markers before I measure (rules 2 and 3). A restart doesn't stop the waiting points coming back.
+- A check that `moved` ended stays ended after `stayed`. So the next marker begins a new one, and
+  can't withdraw that check's points or refine the setup that it solved.
+- A correction or a grid between `moved` and `stayed` holds from the start of the job, like any other.
+  So `stayed` brings back the points and the setup that I'd have had with it all along.
 - The same three sightings can confirm a distant point in one order, and reject it in another.
-- When markers disagree, two that are out by the same distance to 0.1 mm are tied. After `moved`
-  there's no setup to judge them by. A reply that names none gives the largest miss from the
-  instrument's position that fits them all best.
+- When markers disagree, two that are out by the same distance to 0.1 mm are tied. After a `moved`
+  that isn't taken back, there's no setup to judge them by. A reply that names none gives the largest
+  miss from the instrument's position that fits them all best.
 - A setup's position comes from the check that solved it. Later checks only confirm it.
 - A point with no check before it is saved, and listed to measure again. So is one that's still
   waiting at an export, though a later check can confirm that one.
@@ -69,6 +78,7 @@
   point. If a correction means that the point wasn't confirmed when it was promoted, sighting it
   fails a check until it's promoted again. Correcting the marker itself gives it fixed coordinates,
   and leaves the exported point as it was measured.
+- A `promote` that was refused never counts, whatever grid or correction comes later.
 - A change of grid is judged and answered like a correction, and promoted markers follow it in the
   same way. It doesn't end a check. A setup whose scale alone changes counts as recalculated.
 - Choosing the same grid again is saved. `grid 1` has the map of `ground`, but `status` shows it as a

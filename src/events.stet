@@ -27,6 +27,7 @@ pub type Event =
   | moved            // The operator has moved the tripod.
   | restart          // The recorder starts, perhaps after a power cut.
   | grid(Grid)       // The job's coordinates were on this grid all along.
+  | stayed           // The operator takes back `moved`.
 
 pub Event is Json
 

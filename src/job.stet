@@ -160,7 +160,12 @@ fn compare(was: Survey, now: Survey) -> Recalculation {
   changes
 }
 
-pub type Refusal = marker_exists | no_such_marker | not_confirmed | outside_utm(marker: Text)
+pub type Refusal =
+  | marker_exists
+  | no_such_marker
+  | not_confirmed
+  | outside_utm(marker: Text)
+  | nothing_to_take_back
 
 pub fn Refusal.text(self) -> Text {
   match self {
@@ -168,6 +173,7 @@ pub fn Refusal.text(self) -> Text {
     :no_such_marker => "there's no marker of that name"
     :not_confirmed => "only a confirmed point can become a marker"
     :outside_utm(marker) => "UTM needs {grids.utm_limits}, and marker {marker} is outside that"
+    :nothing_to_take_back => "there's no `moved` to take back since the last sighting"
   }
 }
 
@@ -212,6 +218,7 @@ pub fn Job.refusal(self, event: Event) -> Refusal? {
       if @survey.position_of(name) is none { :not_confirmed } else { none }
     }
     :grid(:utm) => :outside_utm(try @first_outside_utm())
+    :stayed => if @survey.departure is none { :nothing_to_take_back } else { none }
     :check(_) | :point(_) | :moved | :restart | :grid(:ground | :fixed(_)) => none
   }
 }

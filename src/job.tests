@@ -227,3 +227,42 @@ test "utm is refused for the first marker that's now outside, unless it was only
   _ = job.correct("C", b)
   expect job.refusal(:grid(:utm)) is none
 }
+
+test "`stayed` is refused unless there's a `moved` since the last sighting that's not taken back" {
+  start = traverse(marker_b)
+  too_late: List<Event> = each(
+    [],
+    [:moved, :stayed],
+    [:moved, :moved, :stayed],
+    [:moved, second_stand.check("A", marker_a)],
+    [:moved, second_stand.check("unknown", marker_a)],
+    [:moved, second_stand.point("wall", wall)],
+    [:moved, second_stand.point("wall", wall), :moved, :stayed],
+  )
+
+  expect Job.new(0.02, []).refusal(:stayed) == :nothing_to_take_back
+  expect Job.new(0.02, start + too_late).refusal(:stayed) == :nothing_to_take_back
+  expect Job.new(0.02, start + too_late + [Event.moved]).refusal(:stayed) is none
+}
+
+test "what comes between `moved` and `stayed` counts as if there had been no `moved`" {
+  start = traverse(marker_b) + [second_stand.point("niche", marker_c)]
+  between: Event = each(
+    :marker(marker_at("C", marker_c)),
+    :promote("stair"),
+    :correct(marker_at("B", near_b(0, 30))),
+    :correct(marker_at("B", at(1061, 2000, 3403))),
+    :grid(:fixed(1.0001)),
+    :restart,
+  )
+
+  var job = Job.new(0.02, start + [Event.moved])
+  _ = job.add(between)
+  expect job.refusal(:stayed) is none
+  _ = job.add(:stayed)
+
+  (found, unmoved) = (job.survey, Job.new(0.02, start + [between]).survey)
+  expect found.markers == unmoved.markers and found.setups == unmoved.setups
+  expect found.standing == unmoved.standing
+  expect found.awaiting == unmoved.awaiting and found.settled == unmoved.settled
+}

@@ -26,7 +26,7 @@ pub fn reply(event: Event, outcome: Outcome, job: Job) -> Text {
     }
     :point(sighting) => describe_point(sighting.name, report, survey)
     :moved => tally(report) + [next_step(survey)]
-    :restart => awaiting(survey) + [next_step(survey)]
+    :restart | :stayed => awaiting(survey) + [next_step(survey)]
     :grid(_) => panic("a new grid has the job recalculated")
   }
 

@@ -39,6 +39,14 @@ pub type Standing =
   | restarted(Frozen<SetupCheck>)  // This is the check before the points that are waiting.
   | checked(Frozen<SetupCheck>)    // This is the check before the next point.
 
+// Nothing watched the instrument while no recorder ran.
+fn Standing.after_restart(self) -> Standing {
+  if self is :checked(before) { :restarted(before) } else { self }
+}
+
+// What `moved` gave up, and `stayed` can bring back.
+pub data Departure { standing: Standing, awaiting: Map<Text, Shot> }
+
 // Of markers that disagree, the one that a setup puts farthest out of place.
 pub data Suspect { marker: Text, setup: Size, miss: Metres }
 
@@ -96,6 +104,7 @@ pub type Survey {
   pub readonly standing: Standing = :unknown,
   pub readonly awaiting: Map<Text, Shot> = Map(),
   pub readonly settled: Map<Text, SettledPoint> = Map(),
+  pub readonly departure: Departure? = none,  // from `moved` until `stayed` or the next sighting
   round: Round = Round {},
   // These are the numbers of events, which only the claims read.
   last_restart: Size = 0,
@@ -437,6 +446,7 @@ pub fn Survey.apply(edit self, event: Event) -> Report {
   claim every name in @round.judged { (old @round.judged).has(name) or (old @awaiting).has(name) }
 
   @event_count += 1
+  if event is :check(_) | :point(_) { @departure = none }
   match event {
     :marker(marker) => {
       @place_marker(marker.name, marker.position())
@@ -455,13 +465,22 @@ pub fn Survey.apply(edit self, event: Event) -> Report {
       Report { superseded }
     }
     :moved => {
-      rejected = @reject_awaiting(:tripod_moved)
+      awaiting = @reject_awaiting(:tripod_moved)
+      rejected = awaiting.size
+
+      // Another `moved` in a row has nothing left to give up.
+      if @departure is none { @departure = Departure { standing: @standing, awaiting } }
       @standing = :unknown
       @round = Round {}
       Report { rejected }
     }
+    :stayed => {
+      @take_back_move()
+      Report {}
+    }
     :restart => {
-      if @standing is :checked(before) { @standing = :restarted(before) }
+      @standing = @standing.after_restart()
+      if edit @departure is some(left) { left.standing = left.standing.after_restart() }
       @round = Round {}
       @last_restart = @event_count
       Report {}
@@ -491,6 +510,14 @@ fn Survey.measure_point(edit self, sighting: Sighting) {
     _ = @awaiting.swap_remove(sighting.name)
     @settled[sighting.name] = SettledPoint { shot, fate: :measure_again(:no_check_before) }
   }
+}
+
+// The check that `moved` ended stays ended.
+fn Survey.take_back_move(edit self) {
+  Departure { standing, awaiting } = @departure.take() else return
+  for name, _ in awaiting { _ = @settled.swap_remove(name) }
+  @standing = standing
+  @awaiting = awaiting
 }
 
 // Returns the setup that the instrument was last known to be on.
@@ -608,7 +635,7 @@ fn Survey.fail_check(edit self, is_further: Bool) -> Size {
   }
 
   withdrawn = if is_further { @judge_again(none) } else { 0 }
-  rejected = @reject_awaiting(:check_failed)
+  rejected = @reject_awaiting(:check_failed).size
   @round.judged = []
   if @standing.setup() is some(setup) { @standing = :in_doubt(setup) }
   withdrawn + rejected
@@ -644,7 +671,8 @@ fn Survey.judge_again(edit self, whole: Frozen<SetupCheck>?) -> Size {
   withdrawn
 }
 
-fn Survey.reject_awaiting(edit self, doubt: Doubt) -> Size {
+// Returns the points that were waiting.
+fn Survey.reject_awaiting(edit self, doubt: Doubt) -> Map<Text, Shot> {
   claim only_settles(old self, self) and @awaiting.is_empty()
   claim every name, _ in old @awaiting { @is_to_measure_again(name) }
 
@@ -663,7 +691,7 @@ fn Survey.reject_awaiting(edit self, doubt: Doubt) -> Size {
     @settled[name] = SettledPoint { shot, fate: :measure_again(doubt) }
   }
 
-  shots.size
+  shots
 }
 
 // Each further marker in the round that solved a setup improves it, since it has no points yet.

@@ -211,3 +211,58 @@ test "a marker that's misread after a check needs only sighting again" {
   expect survey.apply_all(first_stand.check_a_and_b() + again).finding is some(:same_setup(_))
   expect survey.setups.size == 1
 }
+
+test "`stayed` brings back the waiting points and the setup, however many times `moved` came" {
+  var survey = with_wall_awaiting()
+  _ = survey.apply_all(List.filled(each(1, 2, 3), Event.moved))
+  expect survey.doubt_of("wall") == :tripod_moved
+
+  _ = survey.apply_all([:stayed, first_stand.point("stair", stair)])
+  expect survey.awaiting.keys() == ["wall", "stair"] and survey.settled.is_empty()
+  expect survey.apply_all(first_stand.check_a_and_b()).confirmed == 2 and survey.setups.size == 1
+  expect is_at(survey.position_of("wall"), wall) and is_at(survey.position_of("stair"), stair)
+}
+
+test "`stayed` doesn't reach a `moved` from before the last sighting" {
+  var survey = with_wall_awaiting()
+  _ = survey.apply_all([Event.moved] + second_stand.check_a_and_b())
+  _ = survey.apply_all([second_stand.point("stair", stair), :moved, :stayed])
+  expect survey.awaiting.keys() == ["stair"] and survey.doubt_of("wall") == :tripod_moved
+  expect survey.standing is :checked(before) and before.setup.number == 2
+}
+
+test "`stayed` doesn't take back a restart, on either side of the `moved`" {
+  var survey = with_wall_awaiting()
+  between: List<Event> = each([:restart, :moved], [:moved, :restart], [:moved, :restart, :moved])
+  _ = survey.apply_all(between + [Event.stayed, first_stand.point("stair", stair)])
+  expect survey.awaiting.has("wall") and survey.doubt_of("stair") == :no_check_before
+  _ = survey.apply_all(first_stand.check_a_and_b())
+  expect is_at(survey.position_of("wall"), wall) and survey.setups.size == 1
+}
+
+test "nor a failed check" {
+  var survey = with_wall_awaiting()
+  _ = survey.apply_all(with_c_out("C") + [Event.moved, :stayed, first_stand.point("stair", stair)])
+  expect survey.apply_all(first_stand.check_a_and_b()).finding is some(:same_setup(_))
+  expect survey.doubt_of("wall") == :check_failed and survey.doubt_of("stair") == :no_check_before
+}
+
+test "a check that `moved` ended can't be finished, spoiled or added to after `stayed`" {
+  hasty: List<Event> = [:moved, :stayed]
+  var unfinished = with_wall_awaiting(), passed = with_wall_awaiting(), solved = Survey.new(0.02)
+  _ = unfinished.apply_all(with_c_out("A") + hasty + with_c_out("B"))
+  expect unfinished.awaiting.has("wall")
+
+  _ = passed.apply_all(with_c_out("A B") + hasty + with_c_out("C"))
+  expect is_at(passed.position_of("wall"), wall)
+
+  _ = solved.apply_all(site_markers() + first_stand.check_a_and_b() + hasty)
+  _ = solved.apply_all([first_stand.check("C", marker_c), first_stand.check("A", marker_a)])
+  expect solved.setups.map(setup => setup.markers().join(" ")) == ["A B"]
+}
+
+test "if the tripod did move after all, the next check costs the points that `stayed` brought back" {
+  var survey = with_wall_awaiting()
+  _ = survey.apply_all([Event.moved, :stayed] + second_stand.check_a_and_b())
+  expect survey.doubt_of("wall") == :check_failed and survey.setups.size == 2
+}

@@ -8,6 +8,7 @@ pub const help = """
     check MARKER READING [NOTE]       sight a marker
     point NAME READING [NOTE]         measure a point
     moved                             say that you've moved the tripod
+    stayed                            take back `moved`, if you haven't touched the tripod
     promote POINT                     make a confirmed point a marker
     correct MARKER EAST NORTH HEIGHT  put a marker's coordinates right
     grid GRID                         put the whole job on a grid: ground, utm or a scale
@@ -71,6 +72,7 @@ pub fn parse(line: [u8]) -> Request fails Mistake {
     ["point", ..] => :record(:point(parse_sighting(words[1..])))
     ["grid", word] => :record(:grid(Grid.read(word) else fail Mistake.bad_grid))
     ["moved"] => :record(:moved)
+    ["stayed"] => :record(:stayed)
     else => fail Mistake.unknown_form
   }
 }

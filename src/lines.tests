@@ -12,6 +12,7 @@ test "each form of line" {
   expect parse("promote T1") == :record(:promote("T1"))
   expect parse("grid 0.99925") == :record(:grid(:fixed(0.99925)))
   expect parse("moved") == :record(:moved)
+  expect parse("stayed") == :record(:stayed)
   expect parse("help") == :help
   expect parse(each("", " \r", "# Tuesday")) == :nothing
 }
@@ -21,6 +22,7 @@ test "each mistake" {
   expect parse(
     each("restart", "moved 1", "point", "point P 1 90 10", "marker A 1 2", "grid", "grid 1 1")
   ) fails :unknown_form
+  expect parse("stayed 1") fails :unknown_form
   expect parse("promote a\u{1b}b") fails :bad_name
   expect parse("point P 1 90 10 0 a\u{7}") fails :bad_note
   expect parse("marker A 1 2 {each("1,5", "0.00001", "1000000000.0001")}") fails :bad_coordinate

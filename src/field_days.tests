@@ -4,7 +4,10 @@ import ./field { Tripod, at, is_at, marker_a, marker_b, marker_c, site_markers }
 import ./geometry { Metres, Position }
 import ./survey { Survey }
 
-type Step = sight_a | sight_b | sight_c | point | knock | announced_move | restart
+// A hasty move is `moved` and then `stayed`, with the tripod left alone.
+type Step = sight_a | sight_b | sight_c | point | knock | announced_move | hasty_move | restart
+
+fn Step.ends_a_check(self) -> Bool { self is :point | :announced_move | :hasty_move | :restart }
 
 // Counts the times that the tripod has shifted, up to and including this step.
 fn stand_at(steps: [Step], index: Int) -> Int {
@@ -24,7 +27,7 @@ fn is_check(steps: [Step], index: Int) -> Bool {
   var seen = Set<Step>()
   for earlier in reverse 0..index + 1 {
     step = steps[earlier]
-    if step is :point | :announced_move | :restart { break }
+    if step.ends_a_check() { break }
     if step is :knock or seen.has(step) { continue }
     if stand_at(steps, earlier) != stand_at(steps, index) { return false }
     seen.add(step)
@@ -36,10 +39,10 @@ fn is_check(steps: [Step], index: Int) -> Bool {
 // The check that passed at this step goes on, and the first marker to be seen after a knock is new
 // to it. Nothing tells that from a marker that was out of place all along.
 fn is_spoiled(steps: [Step], index: Int) -> Bool {
-  start = steps[..index].find_last_where(step => step is :point | :announced_move | :restart) else 0
+  start = steps[..index].find_last_where(step => step.ends_a_check()) else 0
   for later in index + 1..steps.size {
     step = steps[later]
-    if step is :point | :announced_move | :restart { break }
+    if step.ends_a_check() { break }
     if step is not :knock and stand_at(steps, later) != stand_at(steps, index) {
       return not steps[start..later].has(step)
     }
@@ -64,12 +67,14 @@ fn play(steps: [Step]) {
   for event in site_markers() { _ = played.apply(event) }
   for index, step in steps {
     tripod = tripod_at(steps, index)
+    if step is :hasty_move { _ = played.apply(:moved) }
     _ = played.apply(match step {
       :sight_a => tripod.check("A", marker_a)
       :sight_b => tripod.check("B", marker_b)
       :sight_c => tripod.check("C", marker_c)
       :point => tripod.point("P{index}", ground_at(index))
       :announced_move => :moved
+      :hasty_move => :stayed
       :restart => :restart
       :knock => continue
     })

@@ -37,6 +37,7 @@ type Chore =
   | correct(Place, east: Millimetres, height: Millimetres)
   | knocked_sight(Place)
   | moved
+  | hasty_move
   | restart
 
 fn events_of(chore: Chore) -> List<Event> {
@@ -56,6 +57,7 @@ fn events_of(chore: Chore) -> List<Event> {
     }
     :knocked_sight(place) => [tripod.twisted(0.05).check(place.name, place.ground)]
     :moved => [:moved]
+    :hasty_move => [:moved, :stayed]
     :restart => [:restart]
   }
 }

@@ -33,6 +33,7 @@ type Step =
   | knock
   | put_back
   | announced_move
+  | stayed
   | restart
 
 // Single steps seldom add up to a traverse, so a day is generated from longer chores too.
@@ -41,6 +42,7 @@ type Chore =
   | check(Place, Place)
   | between_checks(Step, Place, Place)
   | traverse(to: Place, from: Place, Place)
+  | hasty_move(meanwhile: Step, Place, Place)
 
 fn steps_of(chore: Chore) -> List<Step> {
   match chore {
@@ -54,11 +56,22 @@ fn steps_of(chore: Chore) -> List<Step> {
       check = steps_of(:check(first, second))
       check + [Step.measure(to)] + check + [Step.promote(to), :announced_move]
     }
+    :hasty_move(meanwhile, first, second) => {
+      check = steps_of(:check(first, second))
+      check + [Step.measure_wall, :announced_move, meanwhile, :stayed] + check
+    }
   }
 }
 
 // A step that the job accepted. `lift` is how far the tripod had been knocked up, in metres.
 data Done { step: Step, lift: Int, ground: Position }
+
+fn Step.is_sighting(self) -> Bool { self is :sight(_) | :measure(_) | :measure_wall }
+
+// Says whether the `moved` that came just before these steps was taken back.
+fn takes_back(later: [Done]) -> Bool {
+  later.first_where(done => done.step.is_sighting() or done.step is :stayed)?.step == :stayed
+}
 
 fn lifted(position: Position, metres: Int) -> Position {
   Position { ..position, height: position.height + Metres(metres) }
@@ -74,6 +87,7 @@ type Model {
   just_confirmed: List<Text> = [],
   map: Map<Text, Position> = Map(),
   measured: Set<Text> = Set(),
+  can_stay: Bool = false,
 }
 
 fn Model.fail_check(edit self, is_further: Bool) {
@@ -125,7 +139,8 @@ fn Model.of(entered: [Mistake; 3], day: [Done]) -> Model {
     model.markers[Place.all[index]] = corrections.get(Place.all[index]) else mistake
   }
 
-  for done in day {
+  for index, done in day {
+    if done.step.is_sighting() { model.can_stay = false }
     match done.step {
       :sight(place) => model.sight(place, done.lift)
       :measure(place) => model.measure(place.name, done)
@@ -138,15 +153,17 @@ fn Model.of(entered: [Mistake; 3], day: [Done]) -> Model {
         model.markers[place] = corrections.get(place) else mistake
       }
       :announced_move => {
-        model.fail_check(false)
         model.end_check()
+        if takes_back(day[index + 1..]) { continue }
+        model.fail_check(false)
         model.setup = none
+        model.can_stay = true
       }
       :restart => {
         model.end_check()
         model.is_checked = false
       }
-      :correct(_, _) | :knock | :put_back => {}
+      :correct(_, _) | :knock | :put_back | :stayed => {}
     }
   }
 
@@ -157,6 +174,7 @@ fn Model.refuses(self, step: Step) -> Bool {
   match step {
     :promote(place) => @markers.get(place) is some(some(_)) or not @map.has(place.name)
     :correct(place, _) => not @markers.has(place)
+    :stayed => not @can_stay
     else => false
   }
 }
@@ -188,7 +206,8 @@ table news_of(from: State, to: State, is_correction: Bool) -> Str {
   _          | :confirmed  | false => "confirmed."
   _          | :confirmed  | true  => "newly confirmed."
   :confirmed | _           | true  => "no longer confirmed."
-  _          | :waiting    | _     => "now awaiting a check."
+  _          | :waiting    | false => "awaiting a check."
+  _          | :waiting    | true  => "now awaiting a check."
   _          | :to_measure | false => "to measure again."
   _          | :to_measure | true  => "no longer awaiting a check, to measure again."
 }
@@ -236,7 +255,10 @@ fn play(entered: [Mistake; 3], steps: [Step], noises: [Noise]) -> Job {
     _ = job.add(:marker(marker_at(place.name, lifted(place.ground, mistake))))
   }
 
+  // The tripod isn't lifted until the first sighting after `moved`, so `stayed` is always true.
+  var announced = 0
   for index, step in steps {
+    if step.is_sighting() { moves += replace(edit announced, 0) }
     station = at(Metres(995 + moves % 10), 2000, 3402)
     tripod = Tripod { station: lifted(station, lift), zero: F64(47 * moves) }
     noise = if noises.is_empty() { 0 } else { noises[index % noises.size] }
@@ -253,8 +275,12 @@ fn play(entered: [Mistake; 3], steps: [Step], noises: [Noise]) -> Job {
       :correct(place, mistake) => :correct(marker_at(place.name, lifted(place.ground, mistake)))
       :restart => :restart
       :announced_move => {
-        moves += 1
+        announced += 1
         :moved
+      }
+      :stayed => {
+        announced = 0
+        :stayed
       }
       :knock | :put_back => {
         lift = if step is :knock { lift + 1 } else { 0 }
@@ -340,6 +366,24 @@ test "so does every way to spend four steps after a check, or after a promoted m
       _ = play([0; 3], start + [first, second, third, fourth] + steps_of(:check(:c, :b)), [1, -2])
     }
   }
+}
+
+const hasty_steps: List<Step> = [
+  :announced_move,
+  :stayed,
+  :sight(:a),
+  :sight(:gate),
+  :measure_wall,
+  :correct(:a, 1),
+  :knock,
+  :restart,
+]
+
+test "so does every way to spend three steps around a `moved` and a `stayed`" {
+  (before, between, after) = (each(hasty_steps), each(hasty_steps), each(hasty_steps))
+  start = steps_of(:check(:a, :b)) + [Step.measure(:gate)]
+  middle = [before, :announced_move, between, :stayed, after, :measure(:tower)]
+  _ = play([0; 3], start + middle + steps_of(:check(:c, :b)), [1, -2])
 }
 
 test "markers that were all wrong are put right one by one, and so is every point behind them" {

@@ -21,6 +21,7 @@ pub type Job {
 
   claim @survey.grid == (latest_grid(@events) else :ground)
   claim @has_had_grid == (latest_grid(@events) is not none)
+  claim (@survey.departure is not none) == has_move_to_take_back(@events)
 
   // It's exactly what the events give from the start, with those corrections and that grid known
   // all along. So it keeps nothing that was worked out before one of them, however indirectly.
@@ -65,6 +66,13 @@ spec fn latest_grid(events: [Event]) -> Grid? {
   latest_grid(events[..events.size - 1])
 }
 
+// There's a `moved` with no sighting and no `stayed` after it.
+spec fn has_move_to_take_back(events: [Event]) -> Bool {
+  last = events.last() else return false
+  if last is :moved { return true }
+  last is not :check(_) | :point(_) | :stayed and has_move_to_take_back(events[..events.size - 1])
+}
+
 pub fn Job.new(tolerance: Tolerance, take events: List<Event>) -> Job {
   claim result.events == old events and result.survey.tolerance == tolerance
 
@@ -102,6 +110,8 @@ fn replay(tolerance: Tolerance, events: [Event]) -> Survey {
       survey_after(events[..index], tolerance, survey.corrections, survey.grid),
       survey,
     )
+
+    invariant (survey.departure is not none) == has_move_to_take_back(events[..index])
 
     _ = survey.apply(event)
   }
@@ -192,6 +202,7 @@ spec fn Job.could_be_on_utm(self) -> Bool {
 // Says why an event makes no sense, if it doesn't. A sighting is never refused.
 pub fn Job.refusal(self, event: Event) -> Refusal? {
   claim if event is :check(_) | :point(_) { result is none }
+  claim if event is :stayed { (result is none) == has_move_to_take_back(@events) }
 
   // Only UTM has limits, and they hold just the markers that the operator has typed in.
   claim if event is :grid(grid) { (result is none) == (grid is not :utm or @could_be_on_utm()) }

@@ -119,10 +119,7 @@ pub type Survey {
   claim every name, _ in @awaiting { not @settled.has(name) }
 
   // Points wait only behind a check that came before them.
-  claim every _, shot in @awaiting {
-    @standing is :restarted(before) | :checked(before)
-      and every sighting in before.check.sightings { sighting.record < shot.record }
-  }
+  claim every _, shot in @awaiting { waits_behind(shot, @standing) }
 
   // The check that's going on comes after every point.
   claim every _, shot in @awaiting { shot.record <= @last_point }
@@ -198,6 +195,42 @@ pub type Survey {
   }
 
   claim if @standing.setup() is some(setup) { is_listed(setup, @setups) }
+
+  // While `moved` can be taken back, there's no setup and no check, and the points that it set
+  // aside are to be measured again.
+  claim if @departure is some(left) {
+    @standing is :unknown
+      and @round.sightings.is_empty()
+      and not @round.has_solved_setup
+      and every name, shot in left.awaiting {
+        @settled.get(name) is some(point) and point.shot == shot and point.fate is :measure_again(_)
+      }
+  }
+
+  // What `stayed` would bring back meets the same rules as what's there now.
+  claim if @departure is some(left) {
+    every _, shot in left.awaiting { waits_behind(shot, left.standing) }
+  }
+
+  claim if @departure is some(left) and left.standing is :restarted(before) | :checked(before) {
+    before.check.tolerance == @tolerance
+      and before.check.grid == @grid
+      and are_up_to_date(before.check.sightings, @markers)
+      and every sighting in before.check.sightings { sighting.record <= @event_count }
+  }
+
+  claim if @departure is some(left) and left.standing is :checked(before) {
+    every sighting in before.check.sightings { sighting.record > @last_restart }
+  }
+
+  claim if @departure is some(left) and left.standing.setup() is some(setup) {
+    is_listed(setup, @setups)
+  }
+
+spec fn waits_behind(shot: Shot, standing: Standing) -> Bool {
+  standing is :restarted(before) | :checked(before)
+    and every sighting in before.check.sightings { sighting.record < shot.record }
+}
 
 spec fn are_up_to_date(sightings: [MarkerSighting], markers: Map<Text, Position?>) -> Bool {
   every sighting in sightings {
@@ -333,12 +366,37 @@ spec fn keeps_judging(was: Survey, now: Survey) -> Bool {
   }
 }
 
+// The event is a `stayed`, and this is one of the points that it brings back.
+spec fn Survey.brings_back(self, event: Event, name: Text) -> Bool {
+  event is :stayed and @departure is some(left) and left.awaiting.has(name)
+}
+
+// Only the first `moved` of a run sets anything aside. That's kept just as it was until `stayed` or
+// a sighting, except that a restart reaches it too.
+spec fn is_rightly_set_aside(was: Survey, now: Survey, event: Event) -> Bool {
+  match (event, was.departure) {
+    (:check(_) | :point(_) | :stayed, _) => now.departure is none
+    (:moved, none) => now.departure is some(left)
+      and identical(left.awaiting, was.awaiting)
+      and identical(left.standing, was.standing)
+    (:restart, some(earlier)) => now.departure is some(left)
+      and identical(left.awaiting, earlier.awaiting)
+      and if earlier.standing is :checked(before) {
+        identical(left.standing, Standing.restarted(before))
+      } else {
+        identical(left.standing, earlier.standing)
+      }
+    else => identical(now.departure, was.departure)
+  }
+}
+
 // Points can be measured only behind the check that this very sighting completes, or behind the
-// same one as before, if nothing has cast doubt on it.
+// same one as before, if nothing has cast doubt on it but a `moved` that's now taken back.
 spec fn is_rightly_ready(was: Survey, now: Survey, event: Event, report: Report) -> Bool {
   if now.standing is :checked(latest) {
     report.finding is not some(:markers_disagree(_, _))
       and ((identical(was.standing, now.standing) and not was.shows_a_move(event))
+        or (event is :stayed and identical(was.departure?.standing, now.standing))
         or (event is :check(_)
           and latest.check.sightings == now.round.sightings
           and now.round.sightings.last()?.record == now.event_count))
@@ -379,9 +437,11 @@ pub fn Survey.apply(edit self, event: Event) -> Report {
     }
   }
 
-  // A point starts to wait only when it's measured, and only if there's a check before it.
+  // A point starts to wait only when it's measured, and only if there's a check before it. It can
+  // also go back to waiting, by `stayed`.
   claim every name, shot in @awaiting {
     (old @awaiting).get(name) == shot
+      or ((old self).brings_back(event, name) and (old @settled).get(name)?.shot == shot)
       or (event is :point(new)
         and new.name == name
         and shot.reading == new.reading
@@ -419,9 +479,20 @@ pub fn Survey.apply(edit self, event: Event) -> Report {
     every name, _ in old @awaiting { @is_to_measure_again(name) }
   }
 
-  // Nor can a later point lean on a check from before the failure, or from before `moved`.
+  // Nor can a later point lean on a check from before the failure, or from before a `moved` that
+  // isn't taken back.
   claim is_rightly_ready(old self, self, event, result)
   claim if event is :moved { @round.sightings.is_empty() }
+
+  // `stayed` brings back just what `moved` set aside, and not the check that it ended.
+  claim is_rightly_set_aside(old self, self, event)
+  claim if event is :stayed and old @departure is some(left) {
+    identical(@awaiting, left.awaiting)
+      and identical(@standing, left.standing)
+      and @round.sightings.is_empty()
+  }
+
+  claim if event is not :check(_) { identical(@setups, old @setups) }
 
   // Nor does it matter that the marker comes last, when the others have already passed the check.
   claim if event is :check(new) and (old self).is_further(new) {
@@ -431,11 +502,13 @@ pub fn Survey.apply(edit self, event: Event) -> Report {
       }
   }
 
-  // Once its check is over, only measuring a point again changes it. A promotion ends the check, so
-  // no marker is left standing on a point that's withdrawn.
+  // Once its check is over, only measuring a point again changes it, or taking back the `moved`
+  // that it was lost to. A promotion ends the check, so no marker is left standing on a point
+  // that's withdrawn.
   claim every name, point in old @settled {
     identical(@settled.get(name), point)
       or (event is :point(new) and new.name == name)
+      or (old self).brings_back(event, name)
       or (event is :check(_) and (old @round.judged).has(name) and only_settles(old self, self))
   }
 
@@ -496,6 +569,7 @@ fn Survey.place_marker(edit self, name: Str, position: Position?) {
 }
 
 fn Survey.measure_point(edit self, sighting: Sighting) {
+  proved require @departure is none
   proved require if @standing is :checked(before) {
     every earlier in before.check.sightings { earlier.record < @event_count }
   }
@@ -514,6 +588,17 @@ fn Survey.measure_point(edit self, sighting: Sighting) {
 
 // The check that `moved` ended stays ended.
 fn Survey.take_back_move(edit self) {
+  claim @departure is none
+  claim if old @departure is none { identical(self, old self) }
+  claim if old @departure is some(left) {
+    identical(@standing, left.standing)
+      and identical(@awaiting, left.awaiting)
+      and (every name, _ in left.awaiting { not @settled.has(name) })
+      and every name: Text {
+        left.awaiting.has(name) or identical(@settled.get(name), (old @settled).get(name))
+      }
+  }
+
   Departure { standing, awaiting } = @departure.take() else return
   for name, _ in awaiting { _ = @settled.swap_remove(name) }
   @standing = standing
@@ -531,6 +616,7 @@ pub fn Standing.setup(self) -> Setup? {
 
 fn Survey.sight_marker(edit self, sighting: Sighting) -> Report {
   proved require @last_restart < @event_count and @last_point < @event_count
+  proved require @departure is none
   claim only_settles(old self, self)
   claim every seen in @round.sightings {
     (old @round.sightings).has(seen) or @is_latest_sighting(seen, sighting)
@@ -673,6 +759,7 @@ fn Survey.judge_again(edit self, whole: Frozen<SetupCheck>?) -> Size {
 
 // Returns the points that were waiting.
 fn Survey.reject_awaiting(edit self, doubt: Doubt) -> Map<Text, Shot> {
+  claim identical(result, old @awaiting)
   claim only_settles(old self, self) and @awaiting.is_empty()
   claim every name, _ in old @awaiting { @is_to_measure_again(name) }
 
@@ -698,7 +785,7 @@ fn Survey.reject_awaiting(edit self, doubt: Doubt) -> Map<Text, Shot> {
 fn Survey.solve_setup(edit self, take check: Check, previous: Setup?) -> Finding {
   proved require @awaiting.is_empty() and @round.judged.is_empty()
   proved require check.tolerance == @tolerance and check.sightings == @round.sightings
-  proved require check.grid == @grid
+  proved require check.grid == @grid and @departure is none
   claim @standing is :checked(latest) and latest.check.sightings == @round.sightings
 
   is_refinement = @round.has_solved_setup

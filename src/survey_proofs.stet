@@ -33,3 +33,34 @@ pub fn fails_in_any_order(
 
   proof_only(survey.is_to_measure_again(point))
 }
+
+// A `moved` that's taken back costs no waiting point and changes no other, whatever comes between
+// but a sighting. The setup is the same, and is ready for points just if it was, with no restart.
+pub fn costs_nothing(take survey: Survey, between: [Event]) -> ProofOnly<Bool> {
+  proved require survey.departure is none
+  proved require every event in between { event is not :check(_) | :point(_) | :stayed }
+  claim result
+
+  spec was = survey
+  _ = survey.apply(:moved)
+  for index, event in between {
+    invariant survey.departure is some(left)
+      and identical(left.awaiting, was.awaiting)
+      and identical(left.standing.setup(), was.standing.setup())
+      and (left.standing is :checked(_))
+        == (was.standing is :checked(_) and every i in 0..index { between[i] is not :restart })
+
+    invariant every name, point in was.settled { identical(survey.settled.get(name), point) }
+
+    _ = survey.apply(event)
+  }
+
+  _ = survey.apply(:stayed)
+  proof_only(
+    identical(survey.awaiting, was.awaiting)
+      and (every name, point in was.settled { identical(survey.settled.get(name), point) })
+      and identical(survey.standing.setup(), was.standing.setup())
+      and (survey.standing is :checked(_))
+        == (was.standing is :checked(_) and every event in between { event is not :restart })
+  )
+}

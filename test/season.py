@@ -1,7 +1,8 @@
 #!/usr/bin/env python3
 """Puts a long season through the built program: 100,000 points from 200 setups, at coordinates the
 size of UTM's, read with an instrument's noise. One marker is entered wrongly, and then corrected.
-The season is played at ground scale, and again on UTM, which is only chosen at the end.
+The season is played at ground scale, and again on UTM, which is only chosen at the end. A third
+season takes back a hasty `moved` before each closing check.
 
 The journal is written here, since recording it would wait for the disk 100,000 times."""
 import csv
@@ -55,7 +56,7 @@ def errors_in_export(folder, truth):
         ]
 
 
-def write_season(folder, scale):
+def write_season(folder, scale, before_closing=()):
     """Starts a job in a new working folder, and returns where its points really are."""
     os.mkdir(f"{TOP}/{folder}")
     os.chdir(f"{TOP}/{folder}")
@@ -71,7 +72,7 @@ def write_season(folder, scale):
                 name = f"P{len(truth)}"
                 truth[name] = somewhere()
                 events.append({"point": sight(name, truth[name])})
-            events += ["restart"] + check()
+            events += [*before_closing, "restart"] + check()
 
     survey("init")
     with open("site/journal", "a") as journal:
@@ -107,4 +108,8 @@ survey("correct", "B", *map(str, B))
 assert errors_in_export("wrong_grid", truth) == []
 survey("record", lines="grid 0.999\ngrid utm\n")
 survey("status")
+expect_all_in_place("after", truth)
+
+truth = write_season("hasty", scale=1, before_closing=["moved", "moved", "stayed"])
+survey("record", lines="moved\ncorrect B {} {} {}\nstayed\n".format(*B))
 expect_all_in_place("after", truth)

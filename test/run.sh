@@ -1,5 +1,5 @@
 #!/bin/sh
-# Runs README.md's two jobs through the built program, $PROGRAM, in an empty folder.
+# Runs README.md's three jobs through the built program, $PROGRAM, in an empty folder.
 set -eu
 
 survey() { "$PROGRAM" "$@"; }
@@ -31,6 +31,27 @@ END
 diff - monday/remeasure.csv <<'END'
 point,reason,note,record
 stair,no check after it yet,,10
+END
+
+survey plaza init
+survey plaza record > hasty <<'END'
+marker A 100 230 50
+marker B 140 200 50
+check A 0 90 30 1.5
+check B 90 90 40 1.5
+point wall 180 90 10 1.5
+point stair 270 90 5 1.5
+moved
+stayed
+check A 0 90 30 1.5
+check B 90 90 40 1.5
+END
+tail -n 4 hasty > taken_back
+diff - taken_back <<'END'
+saved 8: 2 points to measure again. Sight two markers to solve a setup.
+saved 9: 2 points awaiting a check. Setup 1 is ready for points.
+saved 10: A fits setup 1, off by 0.0 mm. Sight another.
+saved 11: The instrument hasn't moved. 2 points confirmed. Setup 1 continues.
 END
 
 survey terrace init

@@ -1,0 +1,87 @@
+# Reviews
+
+## 2027-01-09, of cabe9ca
+
+One small bug. I found no lost sighting, no panic, and no wrong coordinate apart from the gaps below.
+
+The inputs here use a new job at the default tolerance, with these markers. `CHECK` stands for the
+two lines `check A 0 90 30 1.5` and `check B 90 90 40 1.5`.
+
+```text
+marker A 100 230 50
+marker B 140 200 50
+marker C 100 170 50
+```
+
+### Bug: two identical checks are said to disagree, and measuring again never helps
+
+Record `CHECK`, which solves setup 1. Then say that the power fails, and the tripod twists by 0.02
+degrees. Run `record` again with this, and export:
+
+```text
+check A 0.02 90 30 1.5
+check B 90.02 90 40 1.5
+point far 180.02 90 100 1.5
+check A 0.02 90 30 1.5
+check B 90.02 90 40 1.5
+```
+
+**What it did.** The last reply is `The instrument hasn't moved. 1 point to measure again. Setup 1
+continues.`, and remeasure.csv has `far,the checks before and after it disagree`. Measuring `far`
+again, with another such check, gives the same. After `moved`, the same five lines confirm it, but
+nothing tells the operator so.
+
+**The right answer.** NOTES.md says that two checks agree about a point if they put it in the same
+place, and these two have the very same readings. So that reason is false. It's right not to map the
+point from setup 1, which would put it 35 mm out. But it should either be confirmed from a new setup,
+or be listed with a true reason, which shows that it takes a new setup to measure it.
+
+### For the owner to decide
+
+I saw each of these. They follow README.md and NOTES.md, but could hurt a user.
+
+1. **A space in a point's name can put a wrong point on the map.** `point muro 3 180 90 10 1.5` is read
+   as `muro`, with each number in the wrong field and the note `1.5`. It's confirmed 10 m out in plan
+   and 98.5 m too low, with no warning. So is a prism height typed as `1 5`, by 0.5 m. Should a note
+   that begins with a number get a warning?
+2. **A name that's used twice takes the first point off both lists.** Confirm `point 1 … wall`, and
+   in the next run measure `point 1 … stair`, as an instrument that numbers from 1 each day would. The
+   reply says `This supersedes record 7`, but the export has no trace of the wall, 11 m away. Should
+   a confirmed point that's replaced by a distant one be listed?
+3. **Two markers can confirm points that are far out.** With B entered as `140.6 200.8 50`, a point
+   10 m away is confirmed 0.8 m out. With two markers 1.1 m apart and 30 m away, an error of only
+   15 mm in one puts a point at 100 m out by 1.8 m. Should a point that far beyond its markers get a
+   warning?
+4. **`promote` shields all of a check's points from its next marker.** Measure two points, and enter
+   `CHECK` and `check C 181 90 30 1.5`, which is 524 mm out. Both are withdrawn. With a `promote` of
+   one before C, both stay on the map, though the reply still says that the markers disagree.
+5. **A journal that's cut at the end of a line opens with no warning,** as a partial copy might. When
+   the lost line was that sighting of C, the point that it had withdrawn was exported as confirmed.
+6. **A mistyped marker hides a knock.** `check c 190 90 30 1.5` is 10 degrees out, but is "not used".
+   If the tripod is put back, the next `CHECK` confirms the waiting points.
+7. **A check can fail though every marker fits the setup.** With A and B read 16 mm low and C 16 mm
+   high, the reply is `The markers disagree, by up to 21.3 mm`, and the check's points are lost.
+
+### What I tried
+
+- 1,500 random days with a pretend instrument: both faces, knocks, moves, true and false `stayed`,
+  and restarts, on `ground` and `utm`. All 4,165 confirmed points were within 1.2 mm of the truth, and
+  each name was in just one list. A late correction and a late grid gave the same two lists.
+- Cutting a journal at every byte, and damaging every byte. Replacing, editing, moving and removing it
+  under a recorder, and reaching it through links. A write that fails, closed and full standard
+  streams, and piping the journal and the replies back in.
+- A second recorder, and corrections, grids and `status` beside a busy one.
+- Odd numbers and the limits of each, every Latin-1 character from A0 in a note in both encodings,
+  formulas and quotes in the export, and exports onto folders and links that exist.
+- A million points, 50,000 setups, a check of 1,000 markers, and 100 `stayed`s with 100,000 points
+  waiting. No command took over 2.2 s. A note of 100 MB was saved and read back in 6 s.
+
+I didn't try real power cuts.
+
+### What's called proved
+
+In a scratch copy, each of these slips left all 148 claims proved, and the tests caught it. README.md
+now says that both jobs are only tested.
+
+- A new point doesn't end the check before it, so a later bad marker withdraws that check's points.
+- The journal saves a `stayed`, `marker`, `correct` or `grid` that the rules turn down.

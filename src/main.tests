@@ -187,6 +187,17 @@ test "a line that's turned down is named, and the rest are saved" with scenarios
   })
 }
 
+test "a point with a space in its name or its prism's height is refused, and saves nothing"
+    with scenarios {
+  line = each("point muro 3 180 90 10 1.5\n", "point muro3 180 90 10 1 5\n")
+  with_job(() => {
+    result = record_lines(check_a_and_b + line + check_a_and_b)
+    expect run_command("site export out").stdout == "1 confirmed, 0 to measure again\n"
+    expect result.exit_code == 1 and result.stdout.lines().size == 5
+    expect result.stderr.starts_with("line 3 wasn't saved: ") and result.stderr.contains("note")
+  })
+}
+
 fn latin_1(text: Str) -> List<u8> { text.char_list().map(char => u8(Int(char))) }
 
 test "a point whose note is in Latin-1 is saved and exported" with scenarios {

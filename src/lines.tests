@@ -38,6 +38,27 @@ test "a damaged line is read or refused, and never panics" (position: u8, new_by
   _ = parse(line) catch _ { return }
 }
 
+type Degrees = Decimal(2) where 0 <= it <= 360
+type ShortDistance = Distance where it <= 100  // Such a one could pass for a target's height.
+
+test "a stray space in a point's name or numbers never gives it another reading" (
+  angles: (Degrees, Degrees),
+  distance: ShortDistance,
+  target_height: TargetHeight,
+) {
+  fields = "muro3 {angles.0} {angles.1} {distance} {target_height}"
+  for note in ["", " top course"] {
+    meant = parse("point {fields}{note}")
+    for at, byte in fields.bytes {
+      // The space is one key too many, or is hit in place of a decimal point.
+      for rest in [fields[at..], fields[if byte == '.' { at + 1 } else { at }..]] {
+        found = parse("point {fields[..at]} {rest}{note}") catch _ { continue }
+        expect found == meant
+      }
+    }
+  }
+}
+
 test "lines that only a carriage return divides aren't taken for a note or a comment" {
   first = each("point P 1 90 10 1.5", "# Tuesday")
   expect parse("{first}\rmoved\rpoint Q 2 90 10 1.5\r") fails :run_together

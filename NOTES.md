@@ -66,6 +66,8 @@ None.
 - Input is lines of text, which a person types or an adapter pipes in. A line with a bad number, or a
   control character in a name or a note, is refused: it isn't saved, and fails no check. So is a last
   line with no newline, since its last number may have been cut short.
+- A number at the start of a point's note is reported before any other mistake in its name or reading.
+  Only ASCII digits make one, and `1e3`, `1,5`, `1.2.3` and `12:30` aren't numbers there.
 - A line ends in LF or CR LF. One with a carriage return or a form feed inside it is refused whole.
 - A stray byte from 80 to 9F is spelled out like any other, and isn't a control character.
 - Only one byte-order mark is ignored on a line. Any other U+FEFF is an ordinary character.

@@ -23,6 +23,7 @@ pub table Mistake   | text: Str {
   unknown_form      | "that isn't one of the forms that `help` lists"
   bad_name          | "a name can't have control characters"
   bad_note          | "a note can't have control characters"
+  number_in_note    | "a point's note can't begin with a number, so look for a stray space"
   bad_coordinate    | "a coordinate is up to a billion metres either way, with at most 4 decimals"
   bad_angle         | "an angle is from 0 to 360 degrees, written as 12.5125 or 12:30:45"
   bad_distance      | "a distance is over 0 and up to 100,000 metres, with at most 4 decimals"
@@ -69,12 +70,22 @@ pub fn parse(line: [u8]) -> Request fails Mistake {
       :record(:correct(parse_marker(name, east, north, height)))
     ["promote", name] => :record(:promote(parse_name(name)))
     ["check", ..] => :record(:check(parse_sighting(words[1..])))
+    // A stray space pushes each later number along, and the last one into the note.
+    ["point", _, _, _, _, _, note, ..] if is_number(note) => fail Mistake.number_in_note
     ["point", ..] => :record(:point(parse_sighting(words[1..])))
     ["grid", word] => :record(:grid(Grid.read(word) else fail Mistake.bad_grid))
     ["moved"] => :record(:moved)
     ["stayed"] => :record(:stayed)
     else => fail Mistake.unknown_form
   }
+}
+
+// Digits, with or without a sign or a decimal point.
+fn is_number(word: Str) -> Bool {
+  unsigned = word.strip_prefix("+") else word.trim_prefix("-")
+  (whole, decimals) = unsigned.cut('.')
+  digits = whole + (decimals else "")
+  not digits.is_empty() and digits.bytes.all(byte => byte.is_digit())
 }
 
 fn parse_name(word: Str) -> Name { Name.of(word) else fail Mistake.bad_name }

@@ -59,6 +59,34 @@ test "a stray space in a point's name or numbers never gives it another reading"
   }
 }
 
+test "a point is refused just if its note's first word is a number, and a check never is" {
+  keys: List<Text> = ["", "0", "7", ".", "+", "-", "#", "r"]
+  word = each(keys) + each(keys) + each(keys) + each(keys)
+  note = "{word} course 3".trim()
+  if word.to_float() is none {
+    expect note_of(note) == note
+  } else {
+    expect parse("point P 1 90 10 1.5 {note}") fails :number_in_note
+  }
+
+  expect parse("check A 1 90 10 1.5 {note}") is :record(:check(sighting)) and sighting.note == note
+}
+
+test "a number in the note is what's reported, whatever the space has done to the other fields" {
+  expect parse(
+    each(
+      "point muro norte 180 90 10 1.5",
+      "point muro 3 180 90 150 1.5",
+      "point P 1 90 10 1.5 {"9".repeat(400)}",
+    )
+  ) fails :number_in_note
+}
+
+test "a note may begin with other words that have digits" {
+  note = each("3rd course", "#3", "1e3", "1,5", "12:30", "3²")
+  expect note_of(note) == note
+}
+
 test "lines that only a carriage return divides aren't taken for a note or a comment" {
   first = each("point P 1 90 10 1.5", "# Tuesday")
   expect parse("{first}\rmoved\rpoint Q 2 90 10 1.5\r") fails :run_together
@@ -85,7 +113,8 @@ fn without_note(request: Request) -> Request {
 }
 
 test "a sighting is the same whether its note is in UTF-8 or Latin-1" (note: List<Letter>) {
-  bare = "{each("point", "check")} C 180 90 30.5 1.5 "
+  command = each("point", "check")
+  bare = "{command} C 180 90 30.5 1.5 "
   var in_latin_1 = copy bare.bytes, in_utf8 = copy bare
   for letter in note {
     byte: u8 = match letter {
@@ -97,8 +126,13 @@ test "a sighting is the same whether its note is in UTF-8 or Latin-1" (note: Lis
     in_utf8.push_char(Char(byte))
   }
 
-  expect without_note(parse(in_utf8)) == parse(bare)
-  expect without_note(parse(in_latin_1)) == parse(bare)
+  if command == "point" and in_utf8[bare.size..].words().first() is some(word) and is_number(word) {
+    expect parse(in_utf8) fails :number_in_note
+    expect parse(in_latin_1) fails :number_in_note
+  } else {
+    expect without_note(parse(in_utf8)) == parse(bare)
+    expect without_note(parse(in_latin_1)) == parse(bare)
+  }
 }
 
 type Outcome = read(Request) | refused(Mistake)

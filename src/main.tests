@@ -869,6 +869,19 @@ test "an existing job opens with the same points in the same places" with scenar
   })
 }
 
+const numbered_note: [u8] = embed "samples/numbered_note.journal"
+
+test "a point that was saved with a number at the start of its note stays on the map"
+    with scenarios {
+  scenarios.run(main, autostart: false, () => {
+    scenarios.write_file("old/journal", numbered_note)
+    expect run_command("old export out")
+      == CommandResult { stdout: "1 confirmed, 0 to measure again\n" }
+    expect scenarios.read_file("out/confirmed.csv") is some(rows)
+      and rows.ends_with("\nwall,100.0000,190.0000,50.0000,3 courses,1,6\n")
+  })
+}
+
 test "an export replaces nothing" with scenarios {
   with_job(() => {
     expect run_command("site export {each("site", "site/journal")}")

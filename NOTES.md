@@ -20,6 +20,7 @@ None.
     have had without any grid.
 12. A `moved` that I take back costs me none of the points that were waiting.
 13. A job that never uses `stayed` has the same map as it had before there was a `stayed`.
+14. Sightings from two recorders running at once never mix in one journal.
 
 ## Other rules that a user would notice
 - The tolerance is a straight distance in three dimensions. It's 20 mm unless `init` sets it, and is
@@ -98,6 +99,9 @@ None.
 - A bearing in the export is under 360, so one that rounds to 360 is 0.00000.
 - An export never replaces a folder, so an earlier one keeps the coordinates that it had.
 - The recorder stops if the disk fails.
+- A recorder finds out that another has started on its journal only when it next has something to
+  save. It stops then, even if the other saved no sighting or has ended. The other's start is an
+  ordinary restart, so its first check judges the points that were waiting.
 - Before a run adds to a journal that another wrote last, it adds a blank line. If the last record
   reaches a new 4 KB block, it fills that block with spaces, and repeats the record after it.
 - A torn line in the journal stays there, unused, and each command warns of it. Damage to the last

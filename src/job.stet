@@ -22,6 +22,7 @@ pub type Job {
   claim @survey.grid == (latest_grid(@events) else :ground)
   claim @has_had_grid == (latest_grid(@events) is not none)
   claim (@survey.departure is not none) == has_move_to_take_back(@events)
+  claim every index in @survey.last_restart..@events.size { @events[index] is not :restart }
 
   // It's exactly what the events give from the start, with those corrections and that grid known
   // all along. So it keeps nothing that was worked out before one of them, however indirectly.

@@ -10,6 +10,7 @@ pub table JournalError | text: Str {
   no_job               | "there's no job in that folder, so start one with `init`"
   job_exists           | "there's already a job in that folder"
   replaced             | "the journal was replaced or edited while it was in use"
+  taken_over           | "another recorder has started on this journal, so the last line wasn't saved"
 }
 
 pub type Journal {
@@ -17,7 +18,8 @@ pub type Journal {
   pub readonly cursor: Cursor,
   pub readonly job: Job,
   bookmark: io.Bookmark? = none,
-  synced_size: Size,  // how much of the file this run knows to be on the disk
+  synced_size: Size,          // how much of the file this run knows to be on the disk
+  own_restart: Size? = none,  // the record that this run began with, if it's a recorder
 }
 
 fn journal_path(folder: Path) -> Path { "{folder}/journal" }
@@ -74,6 +76,13 @@ pub fn Journal.record(edit self, event: Event) -> Outcome {
 
   claim if succeeds { @job.events.last() == event }
 
+  // A run that has saved a restart saves nothing after another run's, so two recorders never mix.
+  claim @own_restart
+    == if succeeds and event is :restart { some(@job.events.size) } else { old @own_restart }
+  claim if succeeds and old @own_restart is some(own) {
+    every index in own..@job.events.size - 1 { @job.events[index] is not :restart }
+  }
+
   // Nothing but a seal is added after bytes that this run hasn't synced.
   claim before io.Appender.add(log, data) {
     log.size == old @synced_size
@@ -83,6 +92,7 @@ pub fn Journal.record(edit self, event: Event) -> Outcome {
 
   var log = io.open_appender(@path, @bookmark.take())
   torn_end = @catch_up(log)
+  if @own_restart is some(own) and own != @job.survey.last_restart { fail JournalError.taken_over }
   if @job.refusal(event) is some(refusal) { fail refusal }
 
   // The seal has a sync of its own, so that only the last record can ever be in doubt.
@@ -100,7 +110,9 @@ pub fn Journal.record(edit self, event: Event) -> Outcome {
   @bookmark = log.into_bookmark()
 
   _ = @cursor.read_on(line)
-  @job.add(event)
+  outcome = @job.add(event)
+  if event is :restart { @own_restart = @job.survey.last_restart }
+  outcome
 }
 
 // Takes in what other runs have added, and returns any torn line that's at the end.

@@ -27,6 +27,17 @@ test "two runs each see what the other has added" {
   expect first.job == open("site").job and first.job.survey.marker_position("D") == marker_a
 }
 
+test "of two recorders that open a job at once, the one whose restart is saved last has it" {
+  var first = new_journal(), second = open("site")
+  _ = second.record(:restart)
+  _ = first.record(:restart)
+  saved = io.read("site/journal")
+  for event in [Event.moved, :restart] { expect second.record(event) fails JournalError.taken_over }
+
+  expect io.read("site/journal") == saved
+  _ = first.record(:moved)
+}
+
 test "a torn end is kept, and the next record goes after it" {
   var journal = new_journal()
   Fs.files["site/journal"].extend("1234abcd \{\"number\":4,")

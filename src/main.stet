@@ -78,7 +78,8 @@ fn open_job(folder: Path) -> Journal {
 fn record(folder: Path) -> u8 {
   var opened = open_job(folder)
 
-  // A job follows one instrument, so the sightings of two recorders mustn't mix.
+  // A job follows one instrument, so the sightings of two recorders mustn't mix. If one reaches the
+  // journal through another folder, `Journal.record` stops the earlier of the two.
   _lock = io.lock("{folder}/", 0s) catch io.Error { reason: :busy, .. } {
     return report(refused, "another recorder is running on this job")
   }
@@ -129,8 +130,10 @@ fn main() -> u8 {
   run(options) catch e {
     match e {
       Refusal(refusal) => report(refused, refusal.text())
-      JournalError(:replaced) => report(storage_failed, JournalError.replaced.text)
-      JournalError(reason) => report(refused, reason.text)
+      JournalError(reason) => report(
+        if reason is :replaced | :taken_over { storage_failed } else { refused },
+        reason.text,
+      )
       Damage(damage) => report(storage_failed, "{damage}")
       io.Error(reason) => report(storage_failed, "{reason}")
     }

@@ -105,10 +105,9 @@ pub type Survey {
   pub readonly awaiting: Map<Text, Shot> = Map(),
   pub readonly settled: Map<Text, SettledPoint> = Map(),
   pub readonly departure: Departure? = none,  // from `moved` until `stayed` or the next sighting
+  pub readonly last_restart: Size = 0,        // the number of its event
   round: Round = Round {},
-  // These are the numbers of events, which only the claims read.
-  last_restart: Size = 0,
-  last_point: Size = 0,
+  last_point: Size = 0,  // the number of its event, which only the claims read
 }
   // A point is confirmed only when checks before and after it agree, for the same setup.
   claim every _, point in @settled {

@@ -24,6 +24,11 @@ fn copy_site(route: Route, spare: Str) -> Text {
   to
 }
 
+// `scenarios.read_file` knows a hard-linked file by only one of its names.
+fn journal_of(folder: Str) -> List<u8> {
+  main_host().run_function(() => io.read("./{folder}/journal") catch e { panic("it's there: {e}") })
+}
+
 data Recorder { process: HostProcess, folder: Text }
 
 // Journals are numbered, and a journal is its latest recorder's alone.
@@ -65,12 +70,12 @@ fn Camp.enter(self, pick: u8, line: Str, is_allowed: Bool) {
   Recorder { process, folder } = @recorders[Int(pick) % @recorders.size]
   if process.exit_code() is not none { return }
 
-  before = scenarios.read_file("{folder}/journal")
+  before = journal_of(folder)
   printed = printed_by(process)
   process.type_text(line)
   await_answer(process, printed)
   is_latest = @latest_on[@journal_in[folder]] == process
-  was_saved = scenarios.read_file("{folder}/journal") != before
+  was_saved = journal_of(folder) != before
   expect was_saved == (is_latest and is_allowed)
   expect process.wait_for_exit(1s) == if is_latest { none } else { some(3) }
 }

@@ -835,6 +835,24 @@ test "an export has each point in one list, and follows a correction" with scena
   })
 }
 
+const replaced_header = "point,east,north,height,note,setup,record,replaced_by\n"
+
+test "a confirmed point whose name is used again stays in the export, and the operator is told"
+    with scenarios {
+  with_job(() => {
+    _ = record_lines(check_a_and_b)
+    next_day = check_a_and_b + "point wall 270 90 5 1.5 stair\n" + check_a_and_b
+    replies = record_lines(next_day).stdout.lines()
+    expect run_command("site export out").stdout == "1 confirmed, 0 to measure again\n"
+    expect scenarios.read_file("out/replaced.csv")
+      == replaced_header + "wall,100.0000,190.0000,50.0000,top course,1,6,13\n"
+    expect scenarios.read_file("out/confirmed.csv") is some(rows)
+      and rows.lines()[1..] == ["wall,95.0000,200.0000,50.0000,stair,1,13"]
+    expect replies[3]
+      == "saved 13: wall is awaiting a check. This supersedes record 6, which was confirmed."
+  })
+}
+
 test "a zero that's a hair west of north is exported as a bearing of 0" with scenarios {
   scenarios.run(main, autostart: false, () => {
     expect run_command("site init") == CommandResult {}

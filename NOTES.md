@@ -21,6 +21,7 @@ None.
 12. A `moved` that I take back costs me none of the points that were waiting.
 13. A job that never uses `stayed` has the same map as it had before there was a `stayed`.
 14. Sightings from two recorders running at once never mix in one journal.
+15. Using a name again never takes a confirmed measurement out of the export.
 
 ## Other rules that a user would notice
 - The tolerance is a straight distance in three dimensions. It's 20 mm unless `init` sets it, and is
@@ -62,7 +63,8 @@ None.
 - A point with no check before it is saved, and listed to measure again. So is one that's still
   waiting at an export, though a later check can confirm that one.
 - The latest measurement of a name counts at once. It takes an earlier one off the map, even if it's
-  never confirmed itself.
+  never confirmed itself. An earlier one that was only waiting isn't in replaced.csv, even if the next
+  check passes. The record order of that file goes by `record`, and not by `replaced_by`.
 - A sighting of an unknown marker is saved and never used.
 - Input is lines of text, which a person types or an adapter pipes in. A line with a bad number, or a
   control character in a name or a note, is refused: it isn't saved, and fails no check. So is a last

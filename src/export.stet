@@ -3,14 +3,22 @@ import csv
 import file_trees
 import system
 import ./geometry { Position }
-import ./survey { Doubt, Shot, Survey }
+import ./survey { Confirmation, Doubt, ReplacedPoint, Shot, Survey }
 
 pub data MapPoint { name: Text, position: Position, setup: Size, shot: Shot }
+
+fn MapPoint.new(name: Str, shot: Shot, found: Confirmation) -> MapPoint {
+  MapPoint { name, position: found.position, setup: found.before.setup.number, shot }
+}
 
 // `doubt` is none if the point is still awaiting a check.
 pub data Errand { name: Text, doubt: Doubt?, shot: Shot }
 
-pub data Lists { confirmed: List<MapPoint> = [], remeasure: List<Errand> = [] }
+pub data Lists {
+  confirmed: List<MapPoint> = [],
+  remeasure: List<Errand> = [],
+  replaced: List<ReplacedPoint> = [],
+}
 
 spec fn is_listed(name: Text, confirmed: [MapPoint], remeasure: [Errand]) -> Bool {
   (any point in confirmed { point.name == name })
@@ -25,7 +33,8 @@ spec fn is_as_confirmed(point: MapPoint, survey: Survey) -> Bool {
     and point.shot == settled.shot
 }
 
-// Puts each point in one list, in the order that they were measured.
+// Puts each point's latest measurement in one list, and the confirmed ones that it replaced in a
+// third. Each list is in the order that they were measured.
 pub fn lists(survey: Survey) -> Lists {
   // The map has just the confirmed points, each where it was confirmed.
   claim every point in result.confirmed { is_as_confirmed(point, survey) }
@@ -40,6 +49,11 @@ pub fn lists(survey: Survey) -> Lists {
   // So none is listed twice.
   claim result.confirmed.size + result.remeasure.size == survey.settled.size + survey.awaiting.size
 
+  claim result.replaced.size == survey.replaced.size
+  claim every point in survey.replaced {
+    any listed in result.replaced { identical(listed, point) }
+  }
+
   var confirmed = List<MapPoint>(), remeasure = List<Errand>()
   for name, point in survey.settled {
     invariant every done, _ in survey.settled {
@@ -47,12 +61,7 @@ pub fn lists(survey: Survey) -> Lists {
     }
 
     match point.fate {
-      :confirmed(found) => confirmed.push(MapPoint {
-        name,
-        position: found.position,
-        setup: found.before.setup.number,
-        shot: point.shot,
-      })
+      :confirmed(found) => confirmed.push(MapPoint(name, point.shot, found))
       :measure_again(doubt) => remeasure.push(Errand { name, doubt, shot: point.shot })
     }
   }
@@ -62,7 +71,7 @@ pub fn lists(survey: Survey) -> Lists {
 
   confirmed.sort_by(point => point.shot.record)
   remeasure.sort_by(errand => errand.shot.record)
-  Lists { confirmed, remeasure }
+  Lists { confirmed, remeasure, replaced: survey.replaced.sorted_by(point => point.shot.record) }
 }
 
 fn to_csv<T>(header: [Text], items: [T], cells: fn(T) -> List<Text>) -> Text {
@@ -81,11 +90,19 @@ fn bearing_cell(degrees: F64) -> Text {
   if rounded == "360.00000" { "0.00000" } else { rounded }
 }
 
-fn confirmed_csv(points: [MapPoint]) -> Text {
-  to_csv(["point", "east", "north", "height", "note", "setup", "record"], points, point => {
-    [point.name]
-      + position_cells(point.position)
-      + [point.shot.note, "{point.setup}", "{point.shot.record}"]
+const map_columns: List<Text> = ["point", "east", "north", "height", "note", "setup", "record"]
+
+fn map_cells(point: MapPoint) -> List<Text> {
+  [point.name]
+    + position_cells(point.position)
+    + [point.shot.note, "{point.setup}", "{point.shot.record}"]
+}
+
+fn confirmed_csv(points: [MapPoint]) -> Text { to_csv(map_columns, points, map_cells) }
+
+fn replaced_csv(points: [ReplacedPoint]) -> Text {
+  to_csv(map_columns + ["replaced_by"], points, point => {
+    map_cells(MapPoint(point.name, point.shot, point.found)) + ["{point.replaced_by}"]
   })
 }
 
@@ -115,6 +132,7 @@ pub fn save(survey: Survey, folder: Path) -> Lists {
   file_trees.save_tree_with(folder, options, (edit tree) => {
     tree.add_file("confirmed.csv", add => add(confirmed_csv(sorted.confirmed)))
     tree.add_file("remeasure.csv", add => add(remeasure_csv(sorted.remeasure)))
+    tree.add_file("replaced.csv", add => add(replaced_csv(sorted.replaced)))
     tree.add_file("setups.csv", add => add(setups_csv(survey)))
   })
 

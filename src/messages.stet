@@ -77,7 +77,11 @@ fn tally(report: Report) -> List<Text> {
 
 fn describe_point(name: Str, report: Report, survey: Survey) -> List<Text> {
   var sentences = List<Text>()
-  if report.superseded is some(record) { sentences.push("This supersedes record {record}.") }
+  if report.superseded is some(earlier) {
+    remark = if earlier.was_confirmed { ", which was confirmed" } else { "" }
+    sentences.push("This supersedes record {earlier.record}{remark}.")
+  }
+
   if survey.awaiting.has(name) { return [Text("{name} is awaiting a check.")] + sentences }
   [Text("{name} has no check before it, so measure it again.")] + sentences + [next_step(survey)]
 }

@@ -64,7 +64,9 @@ fn steps_of(chore: Chore) -> List<Step> {
 }
 
 // A step that the job accepted. `lift` is how far the tripod had been knocked up, in metres.
-data Done { step: Step, lift: Int, ground: Position }
+data Done { step: Step, record: Int, lift: Int, ground: Position }
+
+data Replaced { name: Text, position: Position, record: Int, replaced_by: Int }
 
 fn Step.is_sighting(self) -> Bool { self is :sight(_) | :measure(_) | :measure_wall }
 
@@ -86,7 +88,8 @@ type Model {
   waiting: Map<Text, Position> = Map(),
   just_confirmed: List<Text> = [],
   map: Map<Text, Position> = Map(),
-  measured: Set<Text> = Set(),
+  measured: Map<Text, Int> = Map(),  // the record of each point's latest measurement
+  replaced: List<Replaced> = [],
   can_stay: Bool = false,
 }
 
@@ -120,8 +123,11 @@ fn Model.sight(edit self, place: Place, lift: Int) {
 
 fn Model.measure(edit self, name: Str, done: Done) {
   @end_check()
-  @measured.add(name)
-  _ = @map.swap_remove(name)
+  if @map.swap_remove(name) is some(position) {
+    @replaced.push(Replaced { name, position, record: @measured[name], replaced_by: done.record })
+  }
+
+  @measured[name] = done.record
   _ = @waiting.swap_remove(name)
   if @is_checked and @setup is some(setup) {
     @waiting[name] = lifted(done.ground, setup - done.lift)
@@ -194,6 +200,13 @@ fn expect_same_lists(job: Job, model: Model) {
   expect lists.remeasure.map(errand => copy errand.name).sorted()
     == model.measured.keys().filter(name => not model.map.has(name)).sorted()
   expect job.survey.awaiting.keys().sorted() == model.waiting.keys().sorted()
+
+  expect lists.replaced.size == model.replaced.size
+  for index, expected in model.replaced.sorted_by(each => each.record) {
+    point = lists.replaced[index]
+    expect point.name == expected.name and is_near(point.found.position, expected.position)
+    expect point.shot.record == expected.record and point.replaced_by == expected.replaced_by
+  }
 }
 
 type State = confirmed | waiting | to_measure
@@ -215,7 +228,7 @@ table news_of(from: State, to: State, is_correction: Bool) -> Str {
 // No point's fate changes without the operator being told. One that's measured has its own reply.
 fn expect_news(reply: Str, event: Event, was: Model, now: Model) {
   var counts = Map<Text, Int>()
-  for name in was.measured {
+  for name, _ in was.measured {
     (from, to) = (was.state_of(name), now.state_of(name))
     if from == to or (event is :point(measured) and measured.name == name) { continue }
     counts.increment(news_of(from, to, event is :correct(_)))
@@ -224,6 +237,16 @@ fn expect_news(reply: Str, event: Event, was: Model, now: Model) {
   for news, count in counts {
     expect reply.contains(" {count.with_noun("point", "points")} {news}")
   }
+}
+
+fn expect_superseded(reply: Str, name: Str, was: Model) {
+  record = was.measured.get(name) else {
+    expect not reply.contains("supersedes")
+    return
+  }
+
+  ending = if was.map.has(name) { ", which was confirmed." } else { "." }
+  expect reply.contains(" This supersedes record {record}{ending}")
 }
 
 // The noise breaks any tie, so this takes any of the markers that are farthest out.
@@ -294,11 +317,12 @@ fn play(entered: [Mistake; 3], steps: [Step], noises: [Noise]) -> Job {
     if is_refused { continue }
 
     outcome = job.add(event)
-    day.push(Done { step, lift, ground })
+    day.push(Done { step, record: job.events.size, lift, ground })
     now = Model.of(entered, day)
     expect_same_lists(job, now)
     reply = messages.reply(event, outcome, job)
     expect_news(" " + reply, event, was, now)
+    if event is :point(measured) { expect_superseded(reply, measured.name, was) }
     if step is :sight(place) and now.markers.get(place) is some(some(_)) {
       expect_blame(reply, now)
     }

@@ -17,7 +17,7 @@ pub type SetupCheck { pub readonly setup: Setup, pub readonly check: Check }
     is_seen_in_place(sighting, @setup.pose, @check.tolerance)
   }
 
-// The latest measurement of a point. `record` is its event's number, counting from 1.
+// A measurement of a point. `record` is its event's number, counting from 1.
 pub data Shot { record: Size, reading: Reading, note: Text }
 
 pub data Confirmation { position: Position, before: Frozen<SetupCheck>, after: Frozen<SetupCheck> }
@@ -31,6 +31,9 @@ pub table Doubt   | text: Str {
 
 pub type Fate = confirmed(Confirmation) | measure_again(Doubt)
 pub data SettledPoint { shot: Shot, fate: Fate }
+
+// A measurement that was confirmed when its name was used again, by the record `replaced_by`.
+pub data ReplacedPoint { name: Text, shot: Shot, found: Confirmation, replaced_by: Size }
 
 // What's known of the instrument.
 pub type Standing =
@@ -62,12 +65,15 @@ pub type Finding =
   | new_setup(Setup, previous: Setup?)
   | refined_setup(Setup)
 
+// An earlier measurement of the point that's just been measured.
+pub data Superseded { record: Size, was_confirmed: Bool }
+
 // What an event did.
 pub data Report {
   finding: Finding? = none,
-  confirmed: Size = 0,       // points that were waiting
-  rejected: Size = 0,        // points that now have to be measured again
-  superseded: Size? = none,  // the record of an earlier measurement of the same point
+  confirmed: Size = 0,  // points that were waiting
+  rejected: Size = 0,   // points that now have to be measured again
+  superseded: Superseded? = none,
 }
 
 // The marker sightings since the last point, move or restart, with only the latest of each marker.
@@ -104,6 +110,7 @@ pub type Survey {
   pub readonly standing: Standing = :unknown,
   pub readonly awaiting: Map<Text, Shot> = Map(),
   pub readonly settled: Map<Text, SettledPoint> = Map(),
+  pub readonly replaced: List<ReplacedPoint> = [],
   pub readonly departure: Departure? = none,  // from `moved` until `stayed` or the next sighting
   pub readonly last_restart: Size = 0,        // the number of its event
   round: Round = Round {},
@@ -194,6 +201,17 @@ pub type Survey {
   }
 
   claim if @standing.setup() is some(setup) { is_listed(setup, @setups) }
+
+  // A replaced point is held to the same rules as one on the map.
+  claim every point in @replaced {
+    is_vouched_for(point.shot, point.found, @tolerance)
+      and are_up_to_date(point.found.before.check.sightings, @markers)
+      and are_up_to_date(point.found.after.check.sightings, @markers)
+      and point.found.before.check.grid == @grid
+      and point.found.after.check.grid == @grid
+      and is_listed(point.found.before.setup, @setups)
+      and not (@round.has_solved_setup and point.found.before.setup.number == @setups.size)
+  }
 
   // While `moved` can be taken back, there's no setup and no check, and the points that it set
   // aside are to be measured again.
@@ -456,6 +474,15 @@ pub fn Survey.apply(edit self, event: Event) -> Report {
         or (@is_to_measure_again(new.name) and @settled[new.name].shot == shot))
   }
 
+  // If the old one was confirmed, it's kept just as it was. Nothing else is, and none is dropped.
+  claim if event is :point(new)
+      and (old @settled).get(new.name) is some(SettledPoint { shot, fate: :confirmed(found) }) {
+    kept = ReplacedPoint { name: new.name, shot, found, replaced_by: @event_count }
+    identical(@replaced, old @replaced + [kept])
+  } else {
+    identical(@replaced, old @replaced)
+  }
+
   // Checks are made of what was really sighted, and of where the markers are known to be.
   claim every seen in @round.sightings {
     (old @round.sightings).has(seen) or (event is :check(new) and @is_latest_sighting(seen, new))
@@ -532,7 +559,7 @@ pub fn Survey.apply(edit self, event: Event) -> Report {
     }
     :check(sighting) => @sight_marker(sighting)
     :point(sighting) => {
-      superseded = (@awaiting.get(sighting.name) else @settled.get(sighting.name)?.shot)?.record
+      superseded = @superseded_by(sighting.name)
       @measure_point(sighting)
       Report { superseded }
     }
@@ -567,10 +594,24 @@ fn Survey.place_marker(edit self, name: Str, position: Position?) {
   if @marker_position(name) is none { @markers[name] = @corrections.get(name) else position }
 }
 
+fn Survey.superseded_by(self, name: Str) -> Superseded? {
+  shot = try (@awaiting.get(name) else @settled.get(name)?.shot)
+  Superseded { record: shot.record, was_confirmed: @position_of(name) is not none }
+}
+
 fn Survey.measure_point(edit self, sighting: Sighting) {
   proved require @departure is none
   proved require if @standing is :checked(before) {
     every earlier in before.check.sightings { earlier.record < @event_count }
+  }
+
+  if @settled.get(sighting.name) is some(earlier) and earlier.fate is :confirmed(found) {
+    @replaced.push(ReplacedPoint {
+      name: sighting.name,
+      shot: earlier.shot,
+      found,
+      replaced_by: @event_count,
+    })
   }
 
   shot = Shot { record: @event_count, reading: sighting.reading, note: sighting.note }

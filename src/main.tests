@@ -87,6 +87,22 @@ test "the operator is told when a third marker withdraws a point, and so is the 
   })
 }
 
+test "a point that identical checks put away from its setup gets a true reason, and advice that works"
+    with scenarios {
+  twisted_check = "check A 0.02 90 30 1.5\ncheck B 90.02 90 40 1.5\n"
+  far = twisted_check + "point far 180.02 90 100 1.5\n" + twisted_check
+  with_job(() => {
+    replies = record_lines(far).stdout.lines()
+    expect run_command("site export out").stdout == "1 confirmed, 1 to measure again\n"
+    expect scenarios.read_file("out/remeasure.csv")
+      == "point,reason,note,record\nfar,its checks agree but not with the setup,,10\n"
+    expect replies.last()
+      == "saved 12: The instrument hasn't moved. 1 point to measure again. Setup 1 continues. Before measuring again, enter `moved` to solve a fresh setup."
+
+    expect record_lines("moved\n" + far).stdout.ends_with("1 point confirmed. Setup 2 continues.\n")
+  })
+}
+
 fn disagreement(record: Int, finding: Str) -> Text {
   advice = "Sight them again, correct one, or start afresh with `moved`."
   "saved {record}: The markers disagree{finding} {advice}"

@@ -889,6 +889,10 @@ fn fate_between(
       and found.position == before.setup.pose.locate(reading)
   }
 
+  // The checks are said to disagree just when they do.
+  claim (result is :measure_again(:checks_disagree))
+    == not are_near(before.check.pose.locate(reading), after.check.pose.locate(reading), tolerance)
+
   position = before.setup.pose.locate(reading)
   by_before = before.check.pose.locate(reading)
   by_after = after.check.pose.locate(reading)

@@ -28,6 +28,9 @@ None.
   fixed for the job.
 - Two checks agree about a point if they put it in the same place, within the tolerance. So a far
   point can fail where a near one passes.
+- A point keeps the reason that it was rejected for, whatever further markers that check goes on to.
+  The advice to enter `moved` comes only with the sighting that rejects it, and never with a
+  correction or a grid.
 - A later check never makes up for a failed one, since somebody may have knocked the tripod and put
   it back.
 - Two of a check's markers have to be over 50 tolerances apart on the map, which is 1 m by default.

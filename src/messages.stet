@@ -22,7 +22,7 @@ pub fn reply(event: Event, outcome: Outcome, job: Job) -> Text {
     :promote(name) => ["{name} is a marker."]
     :check(sighting) => {
       finding = report.finding else panic("a marker's sighting has a finding")
-      describe_finding(sighting.name, finding, tally(report))
+      describe_finding(sighting.name, finding, tally(report)) + advice_on_setup(report)
     }
     :point(sighting) => describe_point(sighting.name, report, survey)
     :moved => tally(report) + [next_step(survey)]
@@ -73,6 +73,11 @@ fn tally(report: Report) -> List<Text> {
   }
 
   sentences
+}
+
+fn advice_on_setup(report: Report) -> List<Text> {
+  if not report.needs_fresh_setup { return [] }
+  ["Before measuring again, enter `moved` to solve a fresh setup."]
 }
 
 fn describe_point(name: Str, report: Report, survey: Survey) -> List<Text> {

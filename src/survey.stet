@@ -26,6 +26,7 @@ pub table Doubt   | text: Str {
   no_check_before | "no check before it"
   check_failed    | "the check after it failed"
   checks_disagree | "the checks before and after it disagree"
+  setup_disagrees | "its checks agree but not with the setup"
   tripod_moved    | "the tripod was moved before a check"
 }
 
@@ -73,7 +74,14 @@ pub data Report {
   finding: Finding? = none,
   confirmed: Size = 0,  // points that were waiting
   rejected: Size = 0,   // points that now have to be measured again
+  // for one of those, since its checks agree but not with the setup
+  needs_fresh_setup: Bool = false,
   superseded: Superseded? = none,
+}
+
+fn Report.count_rejected(edit self, doubt: Doubt) {
+  @rejected += 1
+  if doubt is :setup_disagrees { @needs_fresh_setup = true }
 }
 
 // The marker sightings since the last point, move or restart, with only the latest of each marker.
@@ -760,7 +768,7 @@ fn Survey.fail_check(edit self, is_further: Bool) -> Size {
     every name in old @round.judged { @is_to_measure_again(name) }
   }
 
-  withdrawn = if is_further { @judge_again(none) } else { 0 }
+  withdrawn = if is_further { @judge_again(none).rejected } else { 0 }
   rejected = @reject_awaiting(:check_failed).size
   @round.judged = []
   if @standing.setup() is some(setup) { @standing = :in_doubt(setup) }
@@ -768,8 +776,8 @@ fn Survey.fail_check(edit self, is_further: Bool) -> Size {
 }
 
 // Holds the points that this check has confirmed to the whole of it, which is none if it has
-// failed. Returns how many that withdrew.
-fn Survey.judge_again(edit self, whole: Frozen<SetupCheck>?) -> Size {
+// failed. Reports the ones that it withdrew.
+fn Survey.judge_again(edit self, whole: Frozen<SetupCheck>?) -> Report {
   proved require if whole is some(after) {
     identical(@standing.setup(), after.setup)
       and after.check.tolerance == @tolerance
@@ -782,7 +790,7 @@ fn Survey.judge_again(edit self, whole: Frozen<SetupCheck>?) -> Size {
     every name in @round.judged { @is_to_measure_again(name) }
   }
 
-  var withdrawn: Size = 0
+  var report = Report {}
   for name in @round.judged {
     edit point = @settled.get(name) else panic("a point that's been judged is settled")
     :confirmed(found) = point.fate else continue
@@ -791,10 +799,10 @@ fn Survey.judge_again(edit self, whole: Frozen<SetupCheck>?) -> Size {
       none => :measure_again(:check_failed)
     }
 
-    if point.fate is :measure_again(_) { withdrawn += 1 }
+    if point.fate is :measure_again(doubt) { report.count_rejected(doubt) }
   }
 
-  withdrawn
+  report
 }
 
 // Returns the points that were waiting.
@@ -846,9 +854,9 @@ fn Survey.continue_setup(edit self, take passed: SetupCheck, is_further: Bool) -
   claim only_settles(old self, self) and keeps_judging(old self, self)
   claim every name in @round.judged { (old @round.judged).has(name) or (old @awaiting).has(name) }
 
-  var report = Report { finding: :same_setup(passed.setup) }
   after = Frozen.of(passed)
-  if is_further { report.rejected = @judge_again(after) }
+  var report = if is_further { @judge_again(after) } else { Report {} }
+  report.finding = :same_setup(after.setup)
   if @standing is :restarted(before) | :checked(before) {
     shots = replace(edit @awaiting, Map())
     for name, shot in shots {
@@ -864,7 +872,11 @@ fn Survey.continue_setup(edit self, take passed: SetupCheck, is_further: Bool) -
       }
 
       fate = fate_between(before, shot.reading, after, @tolerance)
-      if fate is :confirmed(_) { report.confirmed += 1 } else { report.rejected += 1 }
+      match fate {
+        :confirmed(_) => report.confirmed += 1
+        :measure_again(doubt) => report.count_rejected(doubt)
+      }
+
       @settled[name] = SettledPoint { shot, fate }
       @round.judged.push(name)
     }
@@ -889,17 +901,19 @@ fn fate_between(
       and found.position == before.setup.pose.locate(reading)
   }
 
-  // The checks are said to disagree just when they do.
+  // The checks are said to disagree just when they do. Otherwise it's the setup that's at odds.
+  claim if result is :measure_again(doubt) { doubt is :checks_disagree | :setup_disagrees }
   claim (result is :measure_again(:checks_disagree))
     == not are_near(before.check.pose.locate(reading), after.check.pose.locate(reading), tolerance)
 
   position = before.setup.pose.locate(reading)
   by_before = before.check.pose.locate(reading)
   by_after = after.check.pose.locate(reading)
-  do_agree = is_within(by_before, by_after, tolerance)
-    and is_within(position, by_before, tolerance)
-    and is_within(position, by_after, tolerance)
-  if not do_agree { return :measure_again(:checks_disagree) }
+  if not is_within(by_before, by_after, tolerance) { return :measure_again(:checks_disagree) }
+  if not is_within(position, by_before, tolerance) or not is_within(position, by_after, tolerance) {
+    return :measure_again(:setup_disagrees)
+  }
+
   :confirmed(Confirmation { position, before, after })
 }
 

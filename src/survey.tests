@@ -65,6 +65,42 @@ test "a twist that the markers hardly show still costs a distant point" {
   expect survey.doubt_of("ridge") == :checks_disagree
 }
 
+// At the ridge, a thousandth of a degree is 5 mm.
+fn with_ridge_awaiting(twist: F64) -> Survey {
+  var survey = with_wall_awaiting()
+  twisted = first_stand.twisted(twist)
+  _ = survey.apply_all(twisted.check_a_and_b() + [twisted.point("ridge", at(1020, 2310, 3402))])
+  survey
+}
+
+test "a point's reason says whether its checks are at odds with each other, or only with the setup" {
+  (before, after) = (each(-7..=7), each(-7..=7))
+  expected: Doubt? = if (before - after).abs() > 3 {
+    :checks_disagree
+  } else if before.abs() > 3 or after.abs() > 3 {
+    :setup_disagrees
+  } else {
+    none
+  }
+
+  var survey = with_ridge_awaiting(F64(before) / 1000.0)
+  twisted = first_stand.twisted(F64(after) / 1000.0)
+  report = survey.apply_all([twisted.point("stair", stair)] + twisted.check_a_and_b())
+  expect survey.doubt_of("ridge") == expected and survey.position_of("stair") is not none
+  expect report.needs_fresh_setup == (expected == :setup_disagrees)
+}
+
+test "a further marker can withdraw a point for its setup, and only that sighting asks for a fresh one" {
+  var survey = with_ridge_awaiting(0.003)
+  expect survey.apply_all(first_stand.twisted(0.003).check_a_and_b())
+    is Report { confirmed: 1, needs_fresh_setup: false, .. }
+
+  further = first_stand.twisted(0.008).check("C", marker_c)
+  expect survey.apply(further) is Report { rejected: 1, needs_fresh_setup: true, .. }
+  expect survey.doubt_of("ridge") == :setup_disagrees
+  expect survey.apply(further) is Report { rejected: 0, needs_fresh_setup: false, .. }
+}
+
 test "moving the tripod costs only the points that were waiting" {
   var survey = with_wall_awaiting()
   _ = survey.apply_all(first_stand.check_a_and_b() + [first_stand.point("stair", stair), :moved])

@@ -326,6 +326,21 @@ test "a correction says what became of the points that were waiting" with scenar
   })
 }
 
+test "a correction or a grid that takes the setup says so, and says what comes next"
+    with scenarios {
+  change = each("correct B 140.5 200 50", "grid 1.01")
+  news = "Recalculated 0 setups. 1 setup removed. Sight two markers to solve a setup.\n"
+  scenarios.run(main, autostart: false, () => {
+    expect run_command("site init") == CommandResult {}
+    if each("line", "command") == "line" {
+      expect record_lines("{markers}{check_a_and_b}{change}\n").stdout.ends_with("saved 6: {news}")
+    } else {
+      _ = record_lines(markers + check_a_and_b)
+      expect run_command("site {change}") == CommandResult { stdout: "saved 6: {news}" }
+    }
+  })
+}
+
 test "only a marker that exists can be corrected" with scenarios {
   with_job(() => {
     expect run_command("site correct C -1 -2 -3")

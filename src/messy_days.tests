@@ -83,6 +83,8 @@ fn lifted(position: Position, metres: Int) -> Position {
 type Model {
   markers: Map<Place, Int?>,  // how far out each is, or none if its point isn't confirmed
   setup: Int? = none,
+  setup_count: Int = 0,
+  has_solved_setup: Bool = false,  // in this check, so any further one takes that one's place
   is_checked: Bool = false,
   seen: Map<Place, Int> = Map(),  // the lift that each marker of this check shows
   waiting: Map<Text, Position> = Map(),
@@ -102,6 +104,7 @@ fn Model.fail_check(edit self, is_further: Bool) {
 
 fn Model.end_check(edit self) {
   @seen.clear()
+  @has_solved_setup = false
   @just_confirmed.clear()
 }
 
@@ -114,6 +117,7 @@ fn Model.sight(edit self, place: Place, lift: Int) {
   if @seen.any((_, other) => other != @setup) { @fail_check(is_further) }
   if @seen.size < 2 or @seen.any((_, other) => other != shown) { return }
 
+  if @setup != shown and not replace(edit @has_solved_setup, true) { @setup_count += 1 }
   (@setup, @is_checked) = (shown, true)
   for name, position in replace(edit @waiting, Map()) {
     @map[name] = position
@@ -201,6 +205,8 @@ fn expect_same_lists(job: Job, model: Model) {
     == model.measured.keys().filter(name => not model.map.has(name)).sorted()
   expect job.survey.awaiting.keys().sorted() == model.waiting.keys().sorted()
 
+  expect job.survey.setups.size == model.setup_count
+
   expect lists.replaced.size == model.replaced.size
   for index, expected in model.replaced.sorted_by(each => each.record) {
     point = lists.replaced[index]
@@ -237,6 +243,20 @@ fn expect_news(reply: Str, event: Event, was: Model, now: Model) {
   for news, count in counts {
     expect reply.contains(" {count.with_noun("point", "points")} {news}")
   }
+}
+
+// Nor does a correction take a setup, or the right to measure, without the operator being told.
+fn expect_setup_news(reply: Str, was: Model, now: Model) {
+  fewer = was.setup_count - now.setup_count
+  if fewer > 0 {
+    expect reply.cut_text(". ").1 is some(rest)
+      and rest.starts_with("{fewer.with_noun("setup", "setups")} removed.")
+  } else {
+    expect not reply.contains("removed")
+  }
+
+  asks_for_markers = reply.lower_ascii().contains("sight two markers")
+  expect asks_for_markers == (was.is_checked and not now.is_checked)
 }
 
 fn expect_superseded(reply: Str, name: Str, was: Model) {
@@ -322,6 +342,7 @@ fn play(entered: [Mistake; 3], steps: [Step], noises: [Noise]) -> Job {
     expect_same_lists(job, now)
     reply = messages.reply(event, outcome, job)
     expect_news(" " + reply, event, was, now)
+    if event is :correct(_) { expect_setup_news(reply, was, now) }
     if event is :point(measured) { expect_superseded(reply, measured.name, was) }
     if step is :sight(place) and now.markers.get(place) is some(some(_)) {
       expect_blame(reply, now)

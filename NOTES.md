@@ -82,6 +82,9 @@ None.
 - A correction means that the marker was wrong all along, so it can confirm or withdraw points and
   renumber setups. It can also reject waiting points, or set rejected ones waiting again, and its
   reply counts each of those. A marker that has physically moved needs a new name.
+- For the reply to a correction or a grid, a job is ready for points if its saved lines leave it so,
+  whether or not a recorder is running. It isn't after a restart or a `moved`, even one that could
+  still be taken back. A recorder says nothing of a command that's run beside it.
 - A promoted marker follows corrections to the markers behind it, and not later measurements of its
   point. If a correction means that the point wasn't confirmed when it was promoted, sighting it
   fails a check until it's promoted again. Correcting the marker itself gives it fixed coordinates,

@@ -122,13 +122,15 @@ fn replay(tolerance: Tolerance, events: [Event]) -> Survey {
 
 // How a correction or a new grid changed the survey.
 pub data Recalculation {
-  setups: Size,     // that are new, or have a new pose or scale
-  moved: Size = 0,  // points that are still confirmed, in a new place
+  setups: Size,       // that are new, or have a new pose or scale
+  removed: Size = 0,  // how many fewer setups there are
+  moved: Size = 0,    // points that are still confirmed, in a new place
   largest_move: Metres = 0,
-  confirmed: Size = 0,  // points that weren't confirmed before
-  withdrawn: Size = 0,  // points that are no longer confirmed
-  rejected: Size = 0,   // points that were waiting, and now have to be measured again
-  reprieved: Size = 0,  // points that had to be measured again, and are now waiting
+  confirmed: Size = 0,               // points that weren't confirmed before
+  withdrawn: Size = 0,               // points that are no longer confirmed
+  rejected: Size = 0,                // points that were waiting, and now have to be measured again
+  reprieved: Size = 0,               // points that had to be measured again, and are now waiting
+  is_no_longer_ready: Bool = false,  // for points
 }
 
 pub type Outcome = applied(Report) | recalculated(Recalculation)
@@ -150,6 +152,8 @@ pub fn Job.add(edit self, event: Event) -> Outcome {
 fn compare(was: Survey, now: Survey) -> Recalculation {
   var changes = Recalculation {
     setups: now.setups.count(setup => was.setups.get(setup.number - 1)?.pose != setup.pose),
+    removed: max(was.setups.size - now.setups.size, 0),
+    is_no_longer_ready: was.standing is :checked(_) and now.standing is not :checked(_),
   }
 
   for name in was.awaiting.keys() + was.settled.keys() {

@@ -36,7 +36,8 @@ test "a correction reaches a setup that depends on the marker through another se
 
 test "a correction judges the checks again, and so withdraws or confirms points" {
   var job = Job.new(0.02, traverse(marker_b))
-  expect job.correct("B", at(1061, 2000, 3403)) == Recalculation { setups: 0, withdrawn: 2 }
+  expect job.correct("B", at(1061, 2000, 3403))
+    == Recalculation { setups: 0, removed: 2, withdrawn: 2, is_no_longer_ready: true }
   expect job.survey.marker_position("wall") is none
 
   expect job.correct("B", marker_b) == Recalculation { setups: 2, confirmed: 2 }

@@ -320,7 +320,7 @@ test "a correction from another terminal reaches a recorder that's running" with
 test "a correction says what became of the points that were waiting" with scenarios {
   with_job(() => {
     expect run_command("site correct B 141 200 50").stdout
-      == "saved 7: Recalculated 0 setups. 1 point no longer awaiting a check, to measure again.\n"
+      == "saved 7: Recalculated 0 setups. 1 setup removed. 1 point no longer awaiting a check, to measure again. Sight two markers to solve a setup.\n"
     expect run_command("site correct B 140 200 50").stdout
       == "saved 8: Recalculated 1 setup. 1 point now awaiting a check.\n"
   })
@@ -370,7 +370,7 @@ test "whatever fails, a correction reaches both setups or neither" with scenario
 test "a correction that withdraws a promoted point takes its dependent setup too" with scenarios {
   with_traverse(() => {
     expect run_command("site correct B 141 200 50").stdout
-      == "saved 17: Recalculated 0 setups. 2 points no longer confirmed.\n"
+      == "saved 17: Recalculated 0 setups. 2 setups removed. 2 points no longer confirmed. Sight two markers to solve a setup.\n"
     expect run_command("site status").stdout.lines()[4..] == [
       "Marker wall: no longer confirmed",
       "Points: 0 confirmed, 0 awaiting a check, 2 to measure again",
@@ -401,7 +401,7 @@ test "a fixed scale reaches the whole job, and doesn't end the check that's goin
 
       """
     expect record_lines("grid 1.01\ngrid ground\n").stdout.lines()[1..] == [
-      "saved 13: Recalculated 0 setups. 1 point no longer confirmed.",
+      "saved 13: Recalculated 0 setups. 1 setup removed. 1 point no longer confirmed.",
       "saved 14: Recalculated 1 setup. 1 point newly confirmed.",
     ]
   })
@@ -568,7 +568,7 @@ test "a job goes from one grid to another and back to UTM, and its scales follow
 
       """
     expect run_command("site grid ground") == CommandResult {
-      stdout: "saved 20: Recalculated 0 setups. 2 points no longer confirmed.\n",
+      stdout: "saved 20: Recalculated 0 setups. 2 setups removed. 2 points no longer confirmed. Sight two markers to solve a setup.\n",
     }
 
     third = record_lines("""

@@ -10,7 +10,7 @@ pub fn reply(event: Event, outcome: Outcome, job: Job) -> Text {
   survey = job.survey
   report = match outcome {
     :applied(applied) => applied
-    :recalculated(changes) => return describe_recalculation(changes)
+    :recalculated(changes) => return describe_recalculation(changes, survey)
   }
 
   sentences: List<Text> = match event {
@@ -133,8 +133,9 @@ fn describe_move(from: Setup, to: Setup) -> Text {
   "{length(shift)} and turned {min(turn, 360.0 - turn).to_fixed(3)} degrees"
 }
 
-fn describe_recalculation(changes: Recalculation) -> Text {
-  var text = "Recalculated {changes.setups.with_noun("setup", "setups")}."
+fn describe_recalculation(changes: Recalculation, survey: Survey) -> Text {
+  var text = "Recalculated {setups(changes.setups)}."
+  if changes.removed > 0 { text += " {setups(changes.removed)} removed." }
   if changes.moved > 0 {
     text += " {points(changes.moved)} moved, by up to {length(changes.largest_move)}."
   }
@@ -146,10 +147,13 @@ fn describe_recalculation(changes: Recalculation) -> Text {
   }
 
   if changes.reprieved > 0 { text += " {points(changes.reprieved)} now awaiting a check." }
+  if changes.is_no_longer_ready { text += " {next_step(survey)}" }
   text
 }
 
 fn points(count: Size) -> Text { count.with_noun("point", "points") }
+
+fn setups(count: Size) -> Text { count.with_noun("setup", "setups") }
 
 fn place(position: Position) -> Text { "E {position.east} N {position.north} H {position.height}" }
 

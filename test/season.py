@@ -2,7 +2,8 @@
 """Puts a long season through the built program: 100,000 points from 200 setups, at coordinates the
 size of UTM's, read with an instrument's noise. One marker is entered wrongly, and then corrected.
 The season is played at ground scale, and again on UTM, which is only chosen at the end. A third
-season takes back a hasty `moved` before each closing check.
+season takes back a hasty `moved` before each closing check, and a fourth numbers its points afresh
+at each setup.
 
 The journal is written here, since recording it would wait for the disk 100,000 times."""
 import csv
@@ -47,17 +48,21 @@ def marker(name, position):
     return {"marker": dict(zip(["name", "east", "north", "height"], [name, *position]))}
 
 
+def rows_of(path):
+    with open(path) as file:
+        return list(csv.DictReader(file))
+
+
 def errors_in_export(folder, truth):
     survey("export", folder)
-    with open(f"{folder}/confirmed.csv") as file:
-        return [
-            math.dist(truth[row["point"]], [float(row[axis]) for axis in ("east", "north", "height")])
-            for row in csv.DictReader(file)
-        ]
+    return [
+        math.dist(truth[int(row["record"])], [float(row[axis]) for axis in ("east", "north", "height")])
+        for row in rows_of(f"{folder}/confirmed.csv") + rows_of(f"{folder}/replaced.csv")
+    ]
 
 
-def write_season(folder, scale, before_closing=()):
-    """Starts a job in a new working folder, and returns where its points really are."""
+def write_season(folder, scale, before_closing=(), names=100_000):
+    """Starts a job in a new working folder, and returns where each record's point really is."""
     os.mkdir(f"{TOP}/{folder}")
     os.chdir(f"{TOP}/{folder}")
     truth = {}
@@ -69,9 +74,9 @@ def write_season(folder, scale, before_closing=()):
         events += ["moved"] + check()
         for _ in range(10):
             for _ in range(50):
-                name = f"P{len(truth)}"
-                truth[name] = somewhere()
-                events.append({"point": sight(name, truth[name])})
+                ground = somewhere()
+                events.append({"point": sight(f"P{len(truth) % names}", ground)})
+                truth[len(events)] = ground
             events += [*before_closing, "restart"] + check()
 
     survey("init")
@@ -83,10 +88,11 @@ def write_season(folder, scale, before_closing=()):
     return truth
 
 
-def expect_all_in_place(folder, truth):
+def expect_all_in_place(folder, truth, replaced=0):
     errors = errors_in_export(folder, truth)
     assert len(errors) == len(truth), len(errors)
     assert max(errors) < 0.02, max(errors)
+    assert len(rows_of(f"{folder}/replaced.csv")) == replaced
 
 
 truth = write_season("ground", scale=1)
@@ -113,3 +119,7 @@ expect_all_in_place("after", truth)
 truth = write_season("hasty", scale=1, before_closing=["moved", "moved", "stayed"])
 survey("record", lines="moved\ncorrect B {} {} {}\nstayed\n".format(*B))
 expect_all_in_place("after", truth)
+
+truth = write_season("renumbered", scale=1, names=500)
+survey("correct", "B", *map(str, B))
+expect_all_in_place("after", truth, replaced=99_500)

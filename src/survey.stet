@@ -808,6 +808,7 @@ fn Survey.judge_again(edit self, whole: Frozen<SetupCheck>?) -> Report {
 // Returns the points that were waiting.
 fn Survey.reject_awaiting(edit self, doubt: Doubt) -> Map<Text, Shot> {
   claim identical(result, old @awaiting)
+  claim every name, point in old @settled { identical(@settled.get(name), point) }
   claim only_settles(old self, self) and @awaiting.is_empty()
   claim every name, _ in old @awaiting { @is_to_measure_again(name) }
 
@@ -859,6 +860,7 @@ fn Survey.continue_setup(edit self, take passed: SetupCheck, is_further: Bool) -
   report.finding = :same_setup(after.setup)
   if @standing is :restarted(before) | :checked(before) {
     shots = replace(edit @awaiting, Map())
+    spec rejudged = @settled
     for name, shot in shots {
       invariant every _, point in @settled {
         if point.fate is :confirmed(found) {
@@ -869,6 +871,18 @@ fn Survey.continue_setup(edit self, take passed: SetupCheck, is_further: Bool) -
             and found.after.check.grid == @grid
             and is_listed(found.before.setup, @setups)
         }
+      }
+
+      invariant every other, done in shots {
+        _rest.has(other)
+          or (@round.judged.has(other)
+            and @settled.get(other) is some(point)
+            and point.shot == done)
+      }
+
+      invariant every other in old @round.judged { @round.judged.has(other) }
+      invariant every other: Text {
+        shots.has(other) or identical(@settled.get(other), rejudged.get(other))
       }
 
       fate = fate_between(before, shot.reading, after, @tolerance)

@@ -83,8 +83,8 @@ None.
   renumber setups. It can also reject waiting points, or set rejected ones waiting again, and its
   reply counts each of those. A marker that has physically moved needs a new name.
 - For the reply to a correction or a grid, a job is ready for points if its saved lines leave it so,
-  whether or not a recorder is running. It isn't after a restart or a `moved`, even one that could
-  still be taken back. A recorder says nothing of a command that's run beside it.
+  whether or not a recorder is running. A restart ends that, and so does a `moved`, even while it can
+  still be taken back. Only the command's own reply has the news, and not a recorder that's beside it.
 - A promoted marker follows corrections to the markers behind it, and not later measurements of its
   point. If a correction means that the point wasn't confirmed when it was promoted, sighting it
   fails a check until it's promoted again. Correcting the marker itself gives it fixed coordinates,

@@ -74,7 +74,7 @@ pub data Report {
   finding: Finding? = none,
   confirmed: Size = 0,  // points that were waiting
   rejected: Size = 0,   // points that now have to be measured again
-  // for one of those, since its checks agree but not with the setup
+  // One of those points has checks that agree, but not with the setup.
   needs_fresh_setup: Bool = false,
   superseded: Superseded? = none,
 }

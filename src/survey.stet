@@ -1,5 +1,5 @@
 // Decides, one event at a time, where the instrument stands and which points are confirmed.
-part survey_proofs
+part survey_proofs, survey_round
 
 import ./checks { Check, MarkerSighting, is_seen_in_place }
 import ./events { Event, Sighting }
@@ -51,21 +51,6 @@ fn Standing.after_restart(self) -> Standing {
 // What `moved` gave up, and `stayed` can bring back.
 pub data Departure { standing: Standing, awaiting: Map<Text, Shot> }
 
-// Of markers that disagree, the one that a setup puts farthest out of place.
-pub data Suspect { marker: Text, setup: Size, miss: Metres }
-
-// What a marker's sighting showed. A `miss` is a distance from where a marker should be.
-pub type Finding =
-  | unknown_marker
-  | unconfirmed_marker
-  | too_few_markers
-  | fits(setup: Size, miss: Metres)
-  | misses(setup: Size, miss: Metres)
-  | markers_disagree(Suspect?, miss: Metres)
-  | same_setup(Setup)
-  | new_setup(Setup, previous: Setup?)
-  | refined_setup(Setup)
-
 // An earlier measurement of the point that's just been measured.
 pub data Superseded { record: Size, was_confirmed: Bool }
 
@@ -82,30 +67,6 @@ pub data Report {
 fn Report.count_rejected(edit self, doubt: Doubt) {
   @rejected += 1
   if doubt is :setup_disagrees { @needs_fresh_setup = true }
-}
-
-// The marker sightings since the last point, move or restart, with only the latest of each marker.
-data Round {
-  sightings: List<MarkerSighting> = [],
-  has_solved_setup: Bool = false,
-  judged: List<Text> = [],  // the points that it has settled, which a further marker can withdraw
-  pass_start: Size = 0,  // the record at which the operator last began to go over its markers again
-}
-
-// To come back to a marker that this pass has already seen in place is to begin another pass.
-fn Round.begins_a_pass(self, marker: Str, setup: Setup, tolerance: Tolerance) -> Bool {
-  @sightings.any(earlier => {
-    earlier.marker == marker
-      and earlier.record >= @pass_start
-      and earlier.fits(setup.pose, tolerance)
-  })
-}
-
-// A marker that an earlier pass saw in place says nothing of where the instrument has gone since.
-fn Round.can_solve_move(self, from: Setup, tolerance: Tolerance) -> Bool {
-  fresh =
-    @sightings.filter(each => each.record >= @pass_start or not each.fits(from.pose, tolerance))
-  checks.fix_a_direction(fresh, tolerance)
 }
 
 pub type Survey {
@@ -139,13 +100,6 @@ pub type Survey {
   claim every _, shot in @awaiting { shot.record <= @last_point }
   claim every _, point in @settled { point.shot.record <= @last_point }
   claim every sighting in @round.sightings { sighting.record > @last_point }
-
-  // It has just one sighting of each marker.
-  claim every a in @round.sightings {
-    every b in @round.sightings {
-      if a.marker == b.marker { a == b }
-    }
-  }
 
   claim if @standing is :restarted(before) | :checked(before) {
     before.check.tolerance == @tolerance
@@ -355,19 +309,19 @@ spec fn Survey.shows_a_move(self, event: Event) -> Bool {
 }
 
 // The check has sighted the marker, and the setup doesn't put it where it's known to be.
-spec fn Survey.shows_out(self, marker: Text, setup: Setup) -> Bool {
-  (any seen in @round.sightings { seen.marker == marker }) and every seen in @round.sightings {
-    if seen.marker == marker { not is_seen_in_place(seen, setup.pose, @tolerance) }
+spec fn Round.shows_out(self, marker: Text, setup: Setup, tolerance: Metres) -> Bool {
+  (any seen in @sightings { seen.marker == marker }) and every seen in @sightings {
+    if seen.marker == marker { not is_seen_in_place(seen, setup.pose, tolerance) }
   }
 }
 
 // A marker is named as out of place only if the setup that the instrument was last on shows it so.
 spec fn is_rightly_blamed(was: Survey, now: Survey, sighting: Sighting, report: Report) -> Bool {
   match report.finding {
-    some(:misses(_, _)) =>
-      was.standing.setup() is some(setup) and now.shows_out(sighting.name, setup)
-    some(:markers_disagree(some(suspect), _)) =>
-      was.standing.setup() is some(setup) and now.shows_out(suspect.marker, setup)
+    some(:misses(_, _)) => was.standing.setup() is some(setup)
+      and now.round.shows_out(sighting.name, setup, now.tolerance)
+    some(:markers_disagree(some(suspect), _)) => was.standing.setup() is some(setup)
+      and now.round.shows_out(suspect.marker, setup, now.tolerance)
     else => true
   }
 }
@@ -693,70 +647,32 @@ fn Survey.sight_marker(edit self, sighting: Sighting) -> Report {
 
   // A further marker belongs to the same check, even if that has passed without it. One that the
   // check has already seen can only show that something has shifted since.
-  is_further = not @round.sightings.any(earlier => earlier.marker == sighting.name)
+  is_further = not @round.has_seen(sighting.name)
 
-  // Nobody can tell whether this sighting shows a move, so it can't be passed over.
-  position = @marker_position(sighting.name)
-    else return Report { finding: :unconfirmed_marker, rejected: @fail_check(is_further) }
+  match @add_to_round(sighting) {
+    :undecided(finding) => Report { finding }
+    :failed(finding) => Report { finding, rejected: @fail_check(is_further) }
+    :same_setup(passed) => @continue_setup(passed, is_further)
+    :refined_setup(check) => Report { finding: :refined_setup(@solve_setup(check)) }
+    :new_setup(check, previous) => {
+      rejected = @fail_check(is_further)
+      Report { finding: :new_setup(@solve_setup(check), previous), rejected }
+    }
+  }
+}
+
+// Returns what the round shows, now that it has this sighting.
+fn Survey.add_to_round(edit self, sighting: Sighting) -> Conclusion {
+  proved require @last_restart < @event_count and @last_point < @event_count
+  proved require @departure is none
+
+  // Nobody can tell whether such a sighting shows a move, so it can't be passed over.
+  position = @marker_position(sighting.name) else return :failed(:unconfirmed_marker)
   reference = Reference { position, reading: sighting.reading }
   latest = MarkerSighting { record: @event_count, marker: sighting.name, reference }
-  previous = @standing.setup()
-  if previous is some(setup) and @round.begins_a_pass(latest.marker, setup, @tolerance) {
-    @round.pass_start = latest.record
-  }
-
-  @round.sightings.retain(earlier => earlier.marker != latest.marker)
-  @round.sightings.push(latest)
-
-  // One marker that's out of place is enough to fail a check, though it takes two to pass one.
-  has_held =
-    previous is some(setup) and @round.sightings.all(each => each.fits(setup.pose, @tolerance))
-  rejected = if has_held { 0 } else { @fail_check(is_further) }
-
-  // These make the proof several times as quick.
-  prove @round.sightings.last()?.record == @event_count
-  prove not has_held or identical(@standing, old @standing)
-  prove if is_further { keeps_judging(old self, self) }
-  prove is_further == (old self).is_further(sighting)
-
-  match checks.judge(@round.sightings, @tolerance, @grid) {
-    :too_few_markers => Report { finding: @finding_so_far(latest, previous), rejected }
-    :markers_disagree(miss) => {
-      lost = @fail_check(is_further)
-      prove every name, _ in old @awaiting { @is_to_measure_again(name) }
-      Report { finding: :markers_disagree(@suspect(previous), miss), rejected: rejected + lost }
-    }
-    :passed(check) => {
-      if previous is some(setup) and has_held and not @round.has_solved_setup {
-        return @continue_setup(SetupCheck { setup, check }, is_further)
-      }
-
-      if previous is some(setup) and not has_held and not @round.can_solve_move(setup, @tolerance) {
-        return Report { finding: @finding_so_far(latest, previous), rejected }
-      }
-
-      Report { finding: @solve_setup(check, previous), rejected }
-    }
-  }
-}
-
-// Describes a sighting that doesn't yet complete a check.
-fn Survey.finding_so_far(self, latest: MarkerSighting, previous: Setup?) -> Finding {
-  setup = previous else return :too_few_markers
-  miss = latest.miss(setup.pose)
-  if not latest.fits(setup.pose, @tolerance) { return :misses(setup.number, miss) }
-  if @round.sightings.size == 1 { :fits(setup.number, miss) } else { :too_few_markers }
-}
-
-// A setup that has none of the markers in place may just have been left, so it blames none of them.
-fn Survey.suspect(self, previous: Setup?) -> Suspect? {
-  claim if result is some(named) { previous is some(setup) and @shows_out(named.marker, setup) }
-
-  setup = try previous
-  misplaced = @round.sightings.filter(each => not each.fits(setup.pose, @tolerance))
-  if misplaced.size == @round.sightings.size { return none }
-  worst = try misplaced.max_by(each => (each.miss(setup.pose), each.record))
-  Suspect { marker: worst.marker, setup: setup.number, miss: worst.miss(setup.pose) }
+  setup = @standing.setup()
+  @round.add(latest, setup, @tolerance)
+  @round.conclusion(latest, setup, @tolerance, @grid)
 }
 
 // Returns how many points that cost.
@@ -768,37 +684,43 @@ fn Survey.fail_check(edit self, is_further: Bool) -> Size {
     every name in old @round.judged { @is_to_measure_again(name) }
   }
 
-  withdrawn = if is_further { @judge_again(none).rejected } else { 0 }
+  withdrawn = if is_further { @withdraw_judged() } else { 0 }
   rejected = @reject_awaiting(:check_failed).size
   @round.judged = []
   if @standing.setup() is some(setup) { @standing = :in_doubt(setup) }
   withdrawn + rejected
 }
 
-// Holds the points that this check has confirmed to the whole of it, which is none if it has
-// failed. Reports the ones that it withdrew.
-fn Survey.judge_again(edit self, whole: Frozen<SetupCheck>?) -> Report {
-  proved require if whole is some(after) {
-    identical(@standing.setup(), after.setup)
-      and after.check.tolerance == @tolerance
-      and after.check.grid == @grid
-      and after.check.sightings == @round.sightings
+// Takes the points that this check has confirmed off the map, and returns how many there were.
+fn Survey.withdraw_judged(edit self) -> Size {
+  claim only_settles(old self, self)
+  claim every name in @round.judged { @is_to_measure_again(name) }
+
+  var withdrawn: Size = 0
+  for name in @round.judged {
+    edit point = @settled.get(name) else panic("a point that's been judged is settled")
+    if point.fate is :confirmed(_) {
+      point.fate = :measure_again(:check_failed)
+      withdrawn += 1
+    }
   }
 
+  withdrawn
+}
+
+// Holds the points that this check has confirmed to the whole of it. Reports those that it
+// withdrew.
+fn Survey.judge_again(edit self, whole: Frozen<SetupCheck>) -> Report {
+  proved require identical(@standing.setup(), whole.setup)
+  proved require whole.check.tolerance == @tolerance and whole.check.grid == @grid
+  proved require whole.check.sightings == @round.sightings
   claim only_settles(old self, self)
-  claim if whole is none {
-    every name in @round.judged { @is_to_measure_again(name) }
-  }
 
   var report = Report {}
   for name in @round.judged {
     edit point = @settled.get(name) else panic("a point that's been judged is settled")
     :confirmed(found) = point.fate else continue
-    point.fate = match whole {
-      some(after) => fate_between(found.before, point.shot.reading, after, @tolerance)
-      none => :measure_again(:check_failed)
-    }
-
+    point.fate = fate_between(found.before, point.shot.reading, whole, @tolerance)
     if point.fate is :measure_again(doubt) { report.count_rejected(doubt) }
   }
 
@@ -830,20 +752,19 @@ fn Survey.reject_awaiting(edit self, doubt: Doubt) -> Map<Text, Shot> {
   shots
 }
 
-// Each further marker in the round that solved a setup improves it, since it has no points yet.
-fn Survey.solve_setup(edit self, take check: Check, previous: Setup?) -> Finding {
+// Puts the instrument on the setup that this check gives. A round has only one, its latest.
+fn Survey.solve_setup(edit self, take check: Check) -> Setup {
   proved require @awaiting.is_empty() and @round.judged.is_empty()
   proved require check.tolerance == @tolerance and check.sightings == @round.sightings
   proved require check.grid == @grid and @departure is none
   claim @standing is :checked(latest) and latest.check.sightings == @round.sightings
 
-  is_refinement = @round.has_solved_setup
-  if is_refinement { _ = @setups.pop() }
+  if @round.has_solved_setup { _ = @setups.pop() }
   setup = Setup { number: @setups.size + 1, pose: check.pose, solved_by: Frozen.of(check) }
   @setups.push(setup)
   @round.has_solved_setup = true
   @standing = :checked(Frozen.of(SetupCheck { setup, check }))
-  if is_refinement { :refined_setup(setup) } else { :new_setup(setup, previous) }
+  setup
 }
 
 fn Survey.continue_setup(edit self, take passed: SetupCheck, is_further: Bool) -> Report {

@@ -1,5 +1,5 @@
 // Decides, one event at a time, where the instrument stands and which points are confirmed.
-part survey_proofs, survey_round
+part survey_proofs, survey_round, survey_rules
 
 import ./checks { Check, MarkerSighting, is_seen_in_place }
 import ./events { Event, Sighting }
@@ -85,302 +85,32 @@ pub type Survey {
   round: Round = Round {},
   last_point: Size = 0,  // the number of its event, which only the claims read
 }
-  // A point is confirmed only when checks before and after it agree, for the same setup.
+  // Every confirmed point can be relied on, whether it's on the map or has been replaced.
   claim every _, point in @settled {
-    if point.fate is :confirmed(found) { is_vouched_for(point.shot, found, @tolerance) }
+    if point.fate is :confirmed(found) { @is_sound_confirmation(point.shot, found) }
+  }
+  claim every point in @replaced { @is_sound_confirmation(point.shot, point.found) }
+
+  // So can the standing that points wait behind, and the one that `stayed` would bring back.
+  claim @is_sound_standing(@standing, @awaiting)
+  claim if @departure is some(left) {
+    @is_sound_standing(left.standing, left.awaiting) and @has_given_up(left)
+  }
+
+  // Each setup is just what its check gave.
+  claim every setup in @setups {
+    identical(setup.pose, setup.solved_by.pose) and @is_current(setup.solved_by)
   }
 
   // No point is both waiting and settled.
   claim every name, _ in @awaiting { not @settled.has(name) }
-
-  // Points wait only behind a check that came before them.
-  claim every _, shot in @awaiting { waits_behind(shot, @standing) }
-
-  // The check that's going on comes after every point.
-  claim every _, shot in @awaiting { shot.record <= @last_point }
-  claim every _, point in @settled { point.shot.record <= @last_point }
-  claim every sighting in @round.sightings { sighting.record > @last_point }
-
-  claim if @standing is :restarted(before) | :checked(before) {
-    before.check.tolerance == @tolerance
-      and every sighting in before.check.sightings { sighting.record <= @event_count }
-  }
-
-  // The check that a new point would wait behind was sighted since the last restart.
-  claim if @standing is :checked(before) {
-    every sighting in before.check.sightings { sighting.record > @last_restart }
-  }
-
-  claim @last_restart <= @event_count and @last_point <= @event_count
-  claim every sighting in @round.sightings { @last_restart < sighting.record <= @event_count }
-  claim if @round.has_solved_setup { @awaiting.is_empty() and @round.judged.is_empty() }
-
-  // While a check can still withdraw its points, it's the one that the instrument last passed.
-  claim every name in @round.judged {
-    @settled.get(name) is some(point)
-      and @standing is :checked(latest)
-      and if point.fate is :confirmed(found) { identical(found.before.setup, latest.setup) }
-  }
 
   // A corrected marker is where its correction says.
   claim every name, position in @markers {
     if @corrections.get(name) is some(right) { position == right }
   }
 
-  // Every check and every setup rests on its markers as they are now, promoted ones included.
-  claim every _, point in @settled {
-    if point.fate is :confirmed(found) {
-      are_up_to_date(found.before.check.sightings, @markers)
-        and are_up_to_date(found.after.check.sightings, @markers)
-    }
-  }
-
-  claim if @standing is :restarted(before) | :checked(before) {
-    are_up_to_date(before.check.sightings, @markers)
-  }
-  claim are_up_to_date(@round.sightings, @markers)
-  claim every setup in @setups {
-    identical(setup.pose, setup.solved_by.pose)
-      and are_up_to_date(setup.solved_by.sightings, @markers)
-  }
-
-  // They're all on the one grid.
-  claim every setup in @setups { setup.solved_by.grid == @grid }
-  claim if @standing is :restarted(before) | :checked(before) { before.check.grid == @grid }
-  claim every _, point in @settled {
-    if point.fate is :confirmed(found) {
-      found.before.check.grid == @grid and found.after.check.grid == @grid
-    }
-  }
-
-  // A confirmed point was measured from the setup that's listed under its number. Only the newest
-  // setup can still be refined, and that one has no points.
-  claim every _, point in @settled {
-    if point.fate is :confirmed(found) {
-      is_listed(found.before.setup, @setups)
-        and not (@round.has_solved_setup and found.before.setup.number == @setups.size)
-    }
-  }
-
-  claim if @standing.setup() is some(setup) { is_listed(setup, @setups) }
-
-  // A replaced point is held to the same rules as one on the map.
-  claim every point in @replaced {
-    is_vouched_for(point.shot, point.found, @tolerance)
-      and are_up_to_date(point.found.before.check.sightings, @markers)
-      and are_up_to_date(point.found.after.check.sightings, @markers)
-      and point.found.before.check.grid == @grid
-      and point.found.after.check.grid == @grid
-      and is_listed(point.found.before.setup, @setups)
-      and not (@round.has_solved_setup and point.found.before.setup.number == @setups.size)
-  }
-
-  // While `moved` can be taken back, there's no setup and no check, and the points that it set
-  // aside are to be measured again.
-  claim if @departure is some(left) {
-    @standing is :unknown
-      and @round.sightings.is_empty()
-      and not @round.has_solved_setup
-      and every name, shot in left.awaiting {
-        @settled.get(name) is some(point) and point.shot == shot and point.fate is :measure_again(_)
-      }
-  }
-
-  // What `stayed` would bring back meets the same rules as what's there now.
-  claim if @departure is some(left) {
-    every _, shot in left.awaiting { waits_behind(shot, left.standing) }
-  }
-
-  claim if @departure is some(left) and left.standing is :restarted(before) | :checked(before) {
-    before.check.tolerance == @tolerance
-      and before.check.grid == @grid
-      and are_up_to_date(before.check.sightings, @markers)
-      and every sighting in before.check.sightings { sighting.record <= @event_count }
-  }
-
-  claim if @departure is some(left) and left.standing is :checked(before) {
-    every sighting in before.check.sightings { sighting.record > @last_restart }
-  }
-
-  claim if @departure is some(left) and left.standing.setup() is some(setup) {
-    is_listed(setup, @setups)
-  }
-
-spec fn waits_behind(shot: Shot, standing: Standing) -> Bool {
-  standing is :restarted(before) | :checked(before)
-    and every sighting in before.check.sightings { sighting.record < shot.record }
-}
-
-spec fn are_up_to_date(sightings: [MarkerSighting], markers: Map<Text, Position?>) -> Bool {
-  every sighting in sightings {
-    markers.get(sighting.marker) is some(some(position)) and sighting.reference.position == position
-  }
-}
-
-spec fn is_listed(setup: Setup, setups: [Setup]) -> Bool {
-  1 <= setup.number <= setups.size and identical(setups[setup.number - 1], setup)
-}
-
-pub spec fn is_vouched_for(shot: Shot, found: Confirmation, tolerance: Metres) -> Bool {
-  (before, after) = (found.before, found.after)
-  identical(before.setup, after.setup)
-    and before.check.tolerance == tolerance
-    and after.check.tolerance == tolerance
-    and (every sighting in before.check.sightings { sighting.record < shot.record })
-    and (every sighting in after.check.sightings { sighting.record > shot.record })
-    and found.position == before.setup.pose.locate(shot.reading)
-    and agree_on(shot.reading, before, after, tolerance)
-}
-
-// The setup and its two checks put the point in three places, each near the other two.
-pub spec fn agree_on(
-  reading: Reading,
-  before: SetupCheck,
-  after: SetupCheck,
-  tolerance: Metres,
-) -> Bool {
-  by_setup = before.setup.pose.locate(reading)
-  by_before = before.check.pose.locate(reading)
-  by_after = after.check.pose.locate(reading)
-  are_near(by_before, by_after, tolerance)
-    and are_near(by_setup, by_before, tolerance)
-    and are_near(by_setup, by_after, tolerance)
-}
-
-pub spec fn Survey.has_point(self, name: Text) -> Bool { @awaiting.has(name) or @settled.has(name) }
-
-spec fn Survey.is_to_measure_again(self, name: Text) -> Bool {
-  @settled.get(name) is some(point) and point.fate is :measure_again(_)
-}
-
-spec fn Survey.is_latest_sighting(self, seen: MarkerSighting, sighting: Sighting) -> Bool {
-  seen.record == @event_count
-    and seen.marker == sighting.name
-    and seen.reference.reading == sighting.reading
-    and @markers.get(sighting.name) is some(some(known))
-    and seen.reference.position == known
-}
-
-// It's the same measurement, and if it's confirmed, it already was, in the same place.
-spec fn is_no_surer(now: SettledPoint, was: SettledPoint) -> Bool {
-  now.shot == was.shot
-    and if now.fate is :confirmed(found) {
-      was.fate is :confirmed(earlier) and found.position == earlier.position
-    }
-}
-
-// No point comes or goes. A waiting one may be settled, and a settled one may be judged again, if
-// its check is still going on.
-spec fn only_settles(was: Survey, now: Survey) -> Bool {
-  (every name, shot in now.awaiting { was.awaiting.get(name) == shot })
-    and (every name, shot in was.awaiting {
-      now.awaiting.has(name) or (now.settled.get(name) is some(point) and point.shot == shot)
-    })
-    and (every name, _ in now.settled { was.has_point(name) })
-    and every name, earlier in was.settled {
-      now.settled.get(name) is some(point)
-        and is_no_surer(point, earlier)
-        and (was.round.judged.has(name) or identical(point, earlier))
-    }
-}
-
-spec fn is_placed_by(event: Event, name: Text) -> Bool {
-  (event is :marker(marker) and marker.name == name) or (event is :promote(point) and point == name)
-}
-
-// Unless it's corrected, a marker is where it was entered, or just where its point is confirmed.
-spec fn Survey.place_for(self, name: Text, event: Event) -> Position? {
-  if @corrections.get(name) is some(right) { return right }
-  if event is :marker(marker) {
-    return Position { east: marker.east, north: marker.north, height: marker.height }
-  }
-
-  if (try @settled.get(name)).fate is :confirmed(found) { found.position } else { none }
-}
-
-// The operator says so, or a marker isn't where the setup expects it, or has no place to be.
-spec fn Survey.shows_a_move(self, event: Event) -> Bool {
-  event is :moved
-    or (event is :check(sighting) and @markers.get(sighting.name) is some(none))
-    or (event is :check(sighting)
-      and @marker_position(sighting.name) is some(position)
-      and @standing.setup() is some(setup)
-      and not are_near(setup.pose.locate(sighting.reading), position, @tolerance))
-}
-
-// The check has sighted the marker, and the setup doesn't put it where it's known to be.
-spec fn Round.shows_out(self, marker: Text, setup: Setup, tolerance: Metres) -> Bool {
-  (any seen in @sightings { seen.marker == marker }) and every seen in @sightings {
-    if seen.marker == marker { not is_seen_in_place(seen, setup.pose, tolerance) }
-  }
-}
-
-// A marker is named as out of place only if the setup that the instrument was last on shows it so.
-spec fn is_rightly_blamed(was: Survey, now: Survey, sighting: Sighting, report: Report) -> Bool {
-  match report.finding {
-    some(:misses(_, _)) => was.standing.setup() is some(setup)
-      and now.round.shows_out(sighting.name, setup, now.tolerance)
-    some(:markers_disagree(some(suspect), _)) => was.standing.setup() is some(setup)
-      and now.round.shows_out(suspect.marker, setup, now.tolerance)
-    else => true
-  }
-}
-
-// The marker is new to the check that's going on.
-spec fn Survey.is_further(self, sighting: Sighting) -> Bool {
-  every earlier in @round.sightings { earlier.marker != sighting.name }
-}
-
-// The point is waiting, or its check is still going on. Either way, its setup is still this one.
-spec fn Survey.is_at_stake(self, name: Text, setup: Setup) -> Bool {
-  (@awaiting.has(name) or @round.judged.has(name)) and identical(@standing.setup(), setup)
-}
-
-// A check goes on judging the same points, until it fails them.
-spec fn keeps_judging(was: Survey, now: Survey) -> Bool {
-  every name: Text {
-    if was.standing.setup() is some(setup) and was.is_at_stake(name, setup) {
-      now.is_at_stake(name, setup) or now.is_to_measure_again(name)
-    }
-  }
-}
-
-// The event is a `stayed`, and this is one of the points that it brings back.
-spec fn Survey.brings_back(self, event: Event, name: Text) -> Bool {
-  event is :stayed and @departure is some(left) and left.awaiting.has(name)
-}
-
-// Only the first `moved` of a run sets anything aside. That's kept just as it was until `stayed` or
-// a sighting, except that a restart reaches it too.
-spec fn is_rightly_set_aside(was: Survey, now: Survey, event: Event) -> Bool {
-  match (event, was.departure) {
-    (:check(_) | :point(_) | :stayed, _) => now.departure is none
-    (:moved, none) => now.departure is some(left)
-      and identical(left.awaiting, was.awaiting)
-      and identical(left.standing, was.standing)
-    (:restart, some(earlier)) => now.departure is some(left)
-      and identical(left.awaiting, earlier.awaiting)
-      and if earlier.standing is :checked(before) {
-        identical(left.standing, Standing.restarted(before))
-      } else {
-        identical(left.standing, earlier.standing)
-      }
-    else => identical(now.departure, was.departure)
-  }
-}
-
-// Points can be measured only behind the check that this very sighting completes, or behind the
-// same one as before, if nothing has cast doubt on it but a `moved` that's now taken back.
-spec fn is_rightly_ready(was: Survey, now: Survey, event: Event, report: Report) -> Bool {
-  if now.standing is :checked(latest) {
-    report.finding is not some(:markers_disagree(_, _))
-      and ((identical(was.standing, now.standing) and not was.shows_a_move(event))
-        or (event is :stayed and identical(was.departure?.standing, now.standing))
-        or (event is :check(_)
-          and latest.check.sightings == now.round.sightings
-          and now.round.sightings.last()?.record == now.event_count))
-  }
-}
+  claim @has_records_in_order() and @has_sound_round()
 
 // A Survey's corrections and grid are fixed from the start. To change them, a Job makes a new one.
 pub fn Survey.new(
@@ -563,9 +293,7 @@ fn Survey.superseded_by(self, name: Str) -> Superseded? {
 
 fn Survey.measure_point(edit self, sighting: Sighting) {
   proved require @departure is none
-  proved require if @standing is :checked(before) {
-    every earlier in before.check.sightings { earlier.record < @event_count }
-  }
+  proved require if @standing is :checked(before) { came_before(before.check, @event_count) }
 
   if @settled.get(sighting.name) is some(earlier) and earlier.fate is :confirmed(found) {
     @replaced.push(ReplacedPoint {
@@ -783,28 +511,16 @@ fn Survey.continue_setup(edit self, take passed: SetupCheck, is_further: Bool) -
     shots = replace(edit @awaiting, Map())
     spec rejudged = @settled
     for name, shot in shots {
-      invariant every _, point in @settled {
-        if point.fate is :confirmed(found) {
-          is_vouched_for(point.shot, found, @tolerance)
-            and are_up_to_date(found.before.check.sightings, @markers)
-            and are_up_to_date(found.after.check.sightings, @markers)
-            and found.before.check.grid == @grid
-            and found.after.check.grid == @grid
-            and is_listed(found.before.setup, @setups)
+      invariant every other: Text {
+        if shots.get(other) is some(done) and not _rest.has(other) {
+          @round.judged.has(other)
+            and is_judged(@settled.get(other), done, before, after, @tolerance)
+        } else {
+          identical(@settled.get(other), rejudged.get(other))
         }
       }
 
-      invariant every other, done in shots {
-        _rest.has(other)
-          or (@round.judged.has(other)
-            and @settled.get(other) is some(point)
-            and point.shot == done)
-      }
-
       invariant every other in old @round.judged { @round.judged.has(other) }
-      invariant every other: Text {
-        shots.has(other) or identical(@settled.get(other), rejudged.get(other))
-      }
 
       fate = fate_between(before, shot.reading, after, @tolerance)
       match fate {

@@ -1,4 +1,7 @@
 // Decides, one event at a time, where the instrument stands and which points are confirmed.
+//
+// survey_round.stet works out what a check's sightings show. The terms in the claims are defined in
+// survey_rules.stet, and survey_proofs.stet has the claims about several events in a row.
 part survey_proofs, survey_round, survey_rules
 
 import ./checks { Check, MarkerSighting, is_seen_in_place }
@@ -122,119 +125,17 @@ pub fn Survey.new(
 }
 
 pub fn Survey.apply(edit self, event: Event) -> Report {
-  claim @event_count == old @event_count + 1
-  claim identical(@corrections, old @corrections) and @tolerance == old @tolerance
-  claim @grid == old @grid
-  claim @last_restart == if event is :restart { @event_count } else { old @last_restart }
-
-  // A `grid` only takes up a number here, so it ends no check, and an earlier one leaves no trace.
-  claim if event is :grid(_) {
-    identical(self, Survey { ..old self, event_count: @event_count })
-  }
-
-  // No point is ever lost or made up.
-  claim every name: Text {
-    @has_point(name) == ((old self).has_point(name) or (event is :point(new) and new.name == name))
-  }
-
-  // Only `marker` and `promote` place a marker, and once it has a position, it keeps it.
-  claim every name: Text {
-    if (old self).marker_position(name) is none and is_placed_by(event, name) {
-      @markers.has(name) and @marker_position(name) == (old self).place_for(name, event)
-    } else {
-      @markers.get(name) == (old @markers).get(name)
-    }
-  }
-
-  // A point starts to wait only when it's measured, and only if there's a check before it. It can
-  // also go back to waiting, by `stayed`.
-  claim every name, shot in @awaiting {
-    (old @awaiting).get(name) == shot
-      or ((old self).brings_back(event, name) and (old @settled).get(name)?.shot == shot)
-      or (event is :point(new)
-        and new.name == name
-        and shot.reading == new.reading
-        and shot.record == @event_count
-        and old @standing is :checked(_))
-  }
-
-  // Measuring a point again takes the old measurement off the map, and ends the check.
-  claim if event is :point(new) {
-    shot = Shot { record: @event_count, reading: new.reading, note: new.note }
-    @round.sightings.is_empty()
-      and (@awaiting.get(new.name) == shot
-        or (@is_to_measure_again(new.name) and @settled[new.name].shot == shot))
-  }
-
-  // If the old one was confirmed, it's kept just as it was. Nothing else is, and none is dropped.
-  claim if event is :point(new)
-      and (old @settled).get(new.name) is some(SettledPoint { shot, fate: :confirmed(found) }) {
-    kept = ReplacedPoint { name: new.name, shot, found, replaced_by: @event_count }
-    identical(@replaced, old @replaced + [kept])
-  } else {
-    identical(@replaced, old @replaced)
-  }
-
-  // Checks are made of what was really sighted, and of where the markers are known to be.
-  claim every seen in @round.sightings {
-    (old @round.sightings).has(seen) or (event is :check(new) and @is_latest_sighting(seen, new))
-  }
-
-  // Only a waiting point can become confirmed, and only by a marker's sighting.
-  claim every name, point in @settled {
-    if point.fate is :confirmed(_) {
-      ((old @settled).get(name) is some(earlier) and is_no_surer(point, earlier))
-        or (event is :check(_) and (old @awaiting).get(name) == point.shot)
-    }
-  }
-
-  // So a point that's waiting when a check fails is never confirmed by a later one.
-  claim if (old self).shows_a_move(event) {
-    every name, _ in old @awaiting { @is_to_measure_again(name) }
-  }
-
-  claim if result.finding is some(:markers_disagree(_, _)) {
-    every name, _ in old @awaiting { @is_to_measure_again(name) }
-  }
-
-  // Nor can a later point lean on a check from before the failure, or from before a `moved` that
-  // isn't taken back.
-  claim is_rightly_ready(old self, self, event, result)
-  claim if event is :moved { @round.sightings.is_empty() }
-
-  // `stayed` brings back just what `moved` set aside, and not the check that it ended.
+  claim counts_the_event(old self, self, event)
+  claim places_markers_rightly(old self, self, event)
+  claim loses_no_point(old self, self, event)
+  claim keeps_the_measurement(self, event)
+  claim keeps_replaced_points(old self, self, event)
+  claim starts_waiting_rightly(old self, self, event)
+  claim confirms_only_waiting_points(old self, self, event)
+  claim leaves_settled_points(old self, self, event)
+  claim follows_the_rules_of_a_check(old self, self, event, result)
   claim is_rightly_set_aside(old self, self, event)
-  claim if event is :stayed and old @departure is some(left) {
-    identical(@awaiting, left.awaiting)
-      and identical(@standing, left.standing)
-      and @round.sightings.is_empty()
-  }
-
-  claim if event is not :check(_) { identical(@setups, old @setups) }
-
-  // Nor does it matter that the marker comes last, when the others have already passed the check.
-  claim if event is :check(new) and (old self).is_further(new) {
-    keeps_judging(old self, self)
-      and if (old self).shows_a_move(event) {
-        every name in old @round.judged { @is_to_measure_again(name) }
-      }
-  }
-
-  // Once its check is over, only measuring a point again changes it, or taking back the `moved`
-  // that it was lost to. A promotion ends the check, so no marker is left standing on a point
-  // that's withdrawn.
-  claim every name, point in old @settled {
-    identical(@settled.get(name), point)
-      or (event is :point(new) and new.name == name)
-      or (old self).brings_back(event, name)
-      or (event is :check(_) and (old @round.judged).has(name) and only_settles(old self, self))
-  }
-
-  // A good marker never gets the blame.
-  claim if event is :check(new) { is_rightly_blamed(old self, self, new, result) }
-
-  claim if event is :promote(_) { @round.judged.is_empty() }
-  claim every name in @round.judged { (old @round.judged).has(name) or (old @awaiting).has(name) }
+  claim is_rightly_brought_back(old self, self, event)
 
   @event_count += 1
   if event is :check(_) | :point(_) { @departure = none }
@@ -345,31 +246,9 @@ pub fn Standing.setup(self) -> Setup? {
 }
 
 fn Survey.sight_marker(edit self, sighting: Sighting) -> Report {
-  proved require @last_restart < @event_count and @last_point < @event_count
-  proved require @departure is none
+  proved require @is_taking_a_sighting()
   claim only_settles(old self, self)
-  claim every seen in @round.sightings {
-    (old @round.sightings).has(seen) or @is_latest_sighting(seen, sighting)
-  }
-
-  claim if (old self).shows_a_move(:check(sighting)) {
-    every name, _ in old @awaiting { @is_to_measure_again(name) }
-  }
-
-  claim if result.finding is some(:markers_disagree(_, _)) {
-    every name, _ in old @awaiting { @is_to_measure_again(name) }
-  }
-
-  claim is_rightly_ready(old self, self, :check(sighting), result)
-  claim is_rightly_blamed(old self, self, sighting, result)
-  claim if (old self).is_further(sighting) {
-    keeps_judging(old self, self)
-      and if (old self).shows_a_move(:check(sighting)) {
-        every name in old @round.judged { @is_to_measure_again(name) }
-      }
-  }
-
-  claim every name in @round.judged { (old @round.judged).has(name) or (old @awaiting).has(name) }
+  claim follows_the_rules_of_a_check(old self, self, :check(sighting), result)
 
   if not @markers.has(sighting.name) { return Report { finding: :unknown_marker } }
 
@@ -391,8 +270,7 @@ fn Survey.sight_marker(edit self, sighting: Sighting) -> Report {
 
 // Returns what the round shows, now that it has this sighting.
 fn Survey.add_to_round(edit self, sighting: Sighting) -> Conclusion {
-  proved require @last_restart < @event_count and @last_point < @event_count
-  proved require @departure is none
+  proved require @is_taking_a_sighting()
 
   // Nobody can tell whether such a sighting shows a move, so it can't be passed over.
   position = @marker_position(sighting.name) else return :failed(:unconfirmed_marker)
@@ -407,10 +285,8 @@ fn Survey.add_to_round(edit self, sighting: Sighting) -> Conclusion {
 fn Survey.fail_check(edit self, is_further: Bool) -> Size {
   claim only_settles(old self, self) and @awaiting.is_empty() and @round.judged.is_empty()
   claim @standing is :unknown | :in_doubt(_)
-  claim every name, _ in old @awaiting { @is_to_measure_again(name) }
-  claim if is_further {
-    every name in old @round.judged { @is_to_measure_again(name) }
-  }
+  claim rejects_waiting_points(old self, self)
+  claim if is_further { withdraws_judged_points(old self, self) }
 
   withdrawn = if is_further { @withdraw_judged() } else { 0 }
   rejected = @reject_awaiting(:check_failed).size
@@ -421,8 +297,7 @@ fn Survey.fail_check(edit self, is_further: Bool) -> Size {
 
 // Takes the points that this check has confirmed off the map, and returns how many there were.
 fn Survey.withdraw_judged(edit self) -> Size {
-  claim only_settles(old self, self)
-  claim every name in @round.judged { @is_to_measure_again(name) }
+  claim only_settles(old self, self) and withdraws_judged_points(old self, self)
 
   var withdrawn: Size = 0
   for name in @round.judged {
@@ -439,9 +314,7 @@ fn Survey.withdraw_judged(edit self) -> Size {
 // Holds the points that this check has confirmed to the whole of it. Reports those that it
 // withdrew.
 fn Survey.judge_again(edit self, whole: Frozen<SetupCheck>) -> Report {
-  proved require identical(@standing.setup(), whole.setup)
-  proved require whole.check.tolerance == @tolerance and whole.check.grid == @grid
-  proved require whole.check.sightings == @round.sightings
+  proved require identical(@standing.setup(), whole.setup) and @is_of_this_round(whole.check)
   claim only_settles(old self, self)
 
   var report = Report {}
@@ -460,7 +333,7 @@ fn Survey.reject_awaiting(edit self, doubt: Doubt) -> Map<Text, Shot> {
   claim identical(result, old @awaiting)
   claim every name, point in old @settled { identical(@settled.get(name), point) }
   claim only_settles(old self, self) and @awaiting.is_empty()
-  claim every name, _ in old @awaiting { @is_to_measure_again(name) }
+  claim rejects_waiting_points(old self, self)
 
   shots = replace(edit @awaiting, Map())
   for name, shot in shots {
@@ -483,9 +356,8 @@ fn Survey.reject_awaiting(edit self, doubt: Doubt) -> Map<Text, Shot> {
 // Puts the instrument on the setup that this check gives. A round has only one, its latest.
 fn Survey.solve_setup(edit self, take check: Check) -> Setup {
   proved require @awaiting.is_empty() and @round.judged.is_empty()
-  proved require check.tolerance == @tolerance and check.sightings == @round.sightings
-  proved require check.grid == @grid and @departure is none
-  claim @standing is :checked(latest) and latest.check.sightings == @round.sightings
+  proved require @is_of_this_round(check) and @departure is none
+  claim @stands_on_this_round()
 
   if @round.has_solved_setup { _ = @setups.pop() }
   setup = Setup { number: @setups.size + 1, pose: check.pose, solved_by: Frozen.of(check) }
@@ -497,12 +369,10 @@ fn Survey.solve_setup(edit self, take check: Check) -> Setup {
 
 fn Survey.continue_setup(edit self, take passed: SetupCheck, is_further: Bool) -> Report {
   proved require identical(@standing.setup(), passed.setup) and not @round.has_solved_setup
-  proved require passed.check.tolerance == @tolerance and passed.check.sightings == @round.sightings
-  proved require passed.check.grid == @grid
-  claim result.finding is some(:same_setup(_))
-  claim @standing is :checked(latest) and latest.check.sightings == @round.sightings
+  proved require @is_of_this_round(passed.check)
+  claim result.finding is some(:same_setup(_)) and @stands_on_this_round()
   claim only_settles(old self, self) and keeps_judging(old self, self)
-  claim every name in @round.judged { (old @round.judged).has(name) or (old @awaiting).has(name) }
+  claim judges_only_waiting_points(old self, self)
 
   after = Frozen.of(passed)
   var report = if is_further { @judge_again(after) } else { Report {} }

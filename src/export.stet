@@ -3,7 +3,7 @@ import csv
 import file_trees
 import system
 import ./geometry { Position }
-import ./survey { Confirmation, Doubt, ReplacedPoint, Shot, Survey }
+import ./survey { Confirmation, Doubt, Shot, Survey }
 
 pub data MapPoint { name: Text, position: Position, setup: Size, shot: Shot }
 
@@ -14,23 +14,31 @@ fn MapPoint.new(name: Str, shot: Shot, found: Confirmation) -> MapPoint {
 // `doubt` is none if the point is still awaiting a check.
 pub data Errand { name: Text, doubt: Doubt?, shot: Shot }
 
+// A point that was on the map until the record `replaced_by` used its name again.
+pub data ReplacedMapPoint { point: MapPoint, replaced_by: Size }
+
+// Each item is a row that's ready to write.
 pub data Lists {
   confirmed: List<MapPoint> = [],
   remeasure: List<Errand> = [],
-  replaced: List<ReplacedPoint> = [],
+  replaced: List<ReplacedMapPoint> = [],
 }
 
-spec fn is_listed(name: Text, confirmed: [MapPoint], remeasure: [Errand]) -> Bool {
+spec fn is_in_either_list(name: Text, confirmed: [MapPoint], remeasure: [Errand]) -> Bool {
   (any point in confirmed { point.name == name })
     or (any errand in remeasure { errand.name == name })
+}
+
+spec fn is_mapped_from(point: MapPoint, shot: Shot, found: Confirmation) -> Bool {
+  point.position == found.position
+    and point.setup == found.before.setup.number
+    and point.shot == shot
 }
 
 spec fn is_as_confirmed(point: MapPoint, survey: Survey) -> Bool {
   survey.settled.get(point.name) is some(settled)
     and settled.fate is :confirmed(found)
-    and point.position == found.position
-    and point.setup == found.before.setup.number
-    and point.shot == settled.shot
+    and is_mapped_from(point, settled.shot, found)
 }
 
 // Puts each point's latest measurement in one list, and the confirmed ones that it replaced in a
@@ -43,21 +51,26 @@ pub fn lists(survey: Survey) -> Lists {
   }
 
   claim every name: Text {
-    if survey.has_point(name) { is_listed(name, result.confirmed, result.remeasure) }
+    if survey.has_point(name) { is_in_either_list(name, result.confirmed, result.remeasure) }
   }
 
   // So none is listed twice.
   claim result.confirmed.size + result.remeasure.size == survey.settled.size + survey.awaiting.size
 
+  // Each replaced point is listed as it was confirmed.
   claim result.replaced.size == survey.replaced.size
-  claim every point in survey.replaced {
-    any listed in result.replaced { identical(listed, point) }
+  claim every kept in survey.replaced {
+    any row in result.replaced {
+      row.point.name == kept.name
+        and is_mapped_from(row.point, kept.shot, kept.found)
+        and row.replaced_by == kept.replaced_by
+    }
   }
 
   var confirmed = List<MapPoint>(), remeasure = List<Errand>()
   for name, point in survey.settled {
     invariant every done, _ in survey.settled {
-      _rest.has(done) or is_listed(done, confirmed, remeasure)
+      _rest.has(done) or is_in_either_list(done, confirmed, remeasure)
     }
 
     match point.fate {
@@ -69,9 +82,15 @@ pub fn lists(survey: Survey) -> Lists {
   // Whoever packs up without another check has to measure these again too.
   for name, shot in survey.awaiting { remeasure.push(Errand { name, doubt: none, shot }) }
 
+  var replaced = survey.replaced.map(kept => ReplacedMapPoint {
+    point: MapPoint(kept.name, kept.shot, kept.found),
+    replaced_by: kept.replaced_by,
+  })
+
   confirmed.sort_by(point => point.shot.record)
   remeasure.sort_by(errand => errand.shot.record)
-  Lists { confirmed, remeasure, replaced: survey.replaced.sorted_by(point => point.shot.record) }
+  replaced.sort_by(row => row.point.shot.record)
+  Lists { confirmed, remeasure, replaced }
 }
 
 fn to_csv<T>(header: [Text], items: [T], cells: fn(T) -> List<Text>) -> Text {
@@ -100,10 +119,8 @@ fn map_cells(point: MapPoint) -> List<Text> {
 
 fn confirmed_csv(points: [MapPoint]) -> Text { to_csv(map_columns, points, map_cells) }
 
-fn replaced_csv(points: [ReplacedPoint]) -> Text {
-  to_csv(map_columns + ["replaced_by"], points, point => {
-    map_cells(MapPoint(point.name, point.shot, point.found)) + ["{point.replaced_by}"]
-  })
+fn replaced_csv(rows: [ReplacedMapPoint]) -> Text {
+  to_csv(map_columns + ["replaced_by"], rows, row => map_cells(row.point) + ["{row.replaced_by}"])
 }
 
 fn remeasure_csv(errands: [Errand]) -> Text {

@@ -67,7 +67,7 @@ fn map_of(survey: Survey) -> List<Text> {
   lists = export.lists(survey)
   lists.confirmed.map(point => "{point.name} {point.position} {point.setup}")
     + lists.remeasure.map(errand => "{errand.name} {errand.doubt?.text else "waiting"}")
-    + lists.replaced.map(point => "{point.name} was {point.found.position}")
+    + lists.replaced.map(row => "{row.point.name} was {row.point.position}")
     + survey.setups.map(setup => "{setup.pose} {setup.markers()}")
 }
 

@@ -9,7 +9,7 @@ import ./records { Cursor, Record }
 pub table JournalError | text: Str {
   no_job               | "there's no job in that folder, so start one with `init`"
   job_exists           | "there's already a job in that folder"
-  replaced             | "the journal was replaced or edited while it was in use"
+  rewritten            | "the journal was replaced or edited while it was in use"
   taken_over           | "another recorder has started on this journal, so the last line wasn't saved"
 }
 
@@ -117,7 +117,7 @@ pub fn Journal.record(edit self, event: Event) -> Outcome {
 
 // Takes in what other runs have added, and returns any torn line that's at the end.
 fn Journal.catch_up(edit self, log: io.Appender) -> List<u8> {
-  if log.change is :other and not @cursor.is_in(log.file.read_all()) { fail JournalError.replaced }
+  if log.change is :other and not @cursor.is_in(log.file.read_all()) { fail JournalError.rewritten }
 
   start = @cursor.end
   var rest = List<u8>()

@@ -68,7 +68,7 @@ test "nothing is added to a journal that has been swapped for an older copy" {
   backup = io.read("site/journal")
   _ = journal.record(:moved)
   io.save("site/journal", backup)
-  expect journal.record(:restart) fails JournalError.replaced
+  expect journal.record(:restart) fails JournalError.rewritten
   expect io.read("site/journal") == backup
 }
 

@@ -131,7 +131,7 @@ fn main() -> u8 {
     match e {
       Refusal(refusal) => report(refused, refusal.text())
       JournalError(reason) => report(
-        if reason is :replaced | :taken_over { storage_failed } else { refused },
+        if reason is :rewritten | :taken_over { storage_failed } else { refused },
         reason.text,
       )
       Damage(damage) => report(storage_failed, "{damage}")

@@ -81,10 +81,10 @@ fn advice_on_setup(report: Report) -> List<Text> {
 }
 
 fn describe_point(name: Str, report: Report, survey: Survey) -> List<Text> {
-  var sentences = List<Text>()
-  if report.superseded is some(earlier) {
-    remark = if earlier.was_confirmed { ", which was confirmed" } else { "" }
-    sentences.push("This supersedes record {earlier.record}{remark}.")
+  sentences: List<Text> = match report.superseded {
+    none => []
+    some(:dropped(record)) => ["This supersedes record {record}."]
+    some(:replaced(record)) => ["This supersedes record {record}, which was confirmed."]
   }
 
   if survey.awaiting.has(name) { return [Text("{name} is awaiting a check.")] + sentences }

@@ -209,9 +209,9 @@ fn expect_same_lists(job: Job, model: Model) {
 
   expect lists.replaced.size == model.replaced.size
   for index, expected in model.replaced.sorted_by(each => each.record) {
-    point = lists.replaced[index]
-    expect point.name == expected.name and is_near(point.found.position, expected.position)
-    expect point.shot.record == expected.record and point.replaced_by == expected.replaced_by
+    row = lists.replaced[index]
+    expect row.point.name == expected.name and is_near(row.point.position, expected.position)
+    expect row.point.shot.record == expected.record and row.replaced_by == expected.replaced_by
   }
 }
 

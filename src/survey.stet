@@ -36,7 +36,12 @@ pub table Doubt   | text: Str {
 pub type Fate = confirmed(Confirmation) | measure_again(Doubt)
 pub data SettledPoint { shot: Shot, fate: Fate }
 
-// A measurement that was confirmed when its name was used again, by the record `replaced_by`.
+// Using a point's name again supersedes its earlier measurement, which goes one of two ways.
+pub type Superseded =
+  | dropped(record: Size)   // It wasn't confirmed, so only the journal has it.
+  | replaced(record: Size)  // It was confirmed, so it's kept as a ReplacedPoint.
+
+// `replaced_by` is the record that used its name again.
 pub data ReplacedPoint { name: Text, shot: Shot, found: Confirmation, replaced_by: Size }
 
 // What's known of the instrument.
@@ -53,9 +58,6 @@ fn Standing.after_restart(self) -> Standing {
 
 // What `moved` gave up, and `stayed` can bring back.
 pub data Departure { standing: Standing, awaiting: Map<Text, Shot> }
-
-// An earlier measurement of the point that's just been measured.
-pub data Superseded { record: Size, was_confirmed: Bool }
 
 // What an event did.
 pub data Report {
@@ -151,11 +153,7 @@ pub fn Survey.apply(edit self, event: Event) -> Report {
       Report {}
     }
     :check(sighting) => @sight_marker(sighting)
-    :point(sighting) => {
-      superseded = @superseded_by(sighting.name)
-      @measure_point(sighting)
-      Report { superseded }
-    }
+    :point(sighting) => @measure_point(sighting)
     :moved => {
       awaiting = @reject_awaiting(:tripod_moved)
       rejected = awaiting.size
@@ -187,24 +185,11 @@ fn Survey.place_marker(edit self, name: Str, position: Position?) {
   if @marker_position(name) is none { @markers[name] = @corrections.get(name) else position }
 }
 
-fn Survey.superseded_by(self, name: Str) -> Superseded? {
-  shot = try (@awaiting.get(name) else @settled.get(name)?.shot)
-  Superseded { record: shot.record, was_confirmed: @position_of(name) is not none }
-}
-
-fn Survey.measure_point(edit self, sighting: Sighting) {
+fn Survey.measure_point(edit self, sighting: Sighting) -> Report {
   proved require @departure is none
   proved require if @standing is :checked(before) { came_before(before.check, @event_count) }
 
-  if @settled.get(sighting.name) is some(earlier) and earlier.fate is :confirmed(found) {
-    @replaced.push(ReplacedPoint {
-      name: sighting.name,
-      shot: earlier.shot,
-      found,
-      replaced_by: @event_count,
-    })
-  }
-
+  superseded = @supersede(sighting.name)
   shot = Shot { record: @event_count, reading: sighting.reading, note: sighting.note }
   @round = Round {}
   @last_point = @event_count
@@ -215,6 +200,17 @@ fn Survey.measure_point(edit self, sighting: Sighting) {
     _ = @awaiting.swap_remove(sighting.name)
     @settled[sighting.name] = SettledPoint { shot, fate: :measure_again(:no_check_before) }
   }
+
+  Report { superseded }
+}
+
+// Keeps the name's earlier measurement if it's confirmed. Returns none if the name is new.
+fn Survey.supersede(edit self, name: Str) -> Superseded? {
+  if @awaiting.get(name) is some(shot) { return :dropped(shot.record) }
+  earlier = try @settled.get(name)
+  :confirmed(found) = earlier.fate else return :dropped(earlier.shot.record)
+  @replaced.push(ReplacedPoint { name, shot: earlier.shot, found, replaced_by: @event_count })
+  :replaced(earlier.shot.record)
 }
 
 // The check that `moved` ended stays ended.

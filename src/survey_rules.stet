@@ -10,7 +10,7 @@ spec fn Survey.is_sound_confirmation(self, shot: Shot, found: Confirmation) -> B
   is_vouched_for(shot, found, @tolerance)
     and @is_current(found.before.check)
     and @is_current(found.after.check)
-    and is_listed(found.before.setup, @setups)
+    and is_under_its_number(found.before.setup, @setups)
     and not (@round.has_solved_setup and found.before.setup.number == @setups.size)
 }
 
@@ -42,7 +42,7 @@ pub spec fn agree_on(
 // Its setup is listed, and points wait only behind a current check that came before them. The check
 // that a new point would wait behind was sighted since the last restart.
 spec fn Survey.is_sound_standing(self, standing: Standing, awaiting: Map<Text, Shot>) -> Bool {
-  (if standing.setup() is some(setup) { is_listed(setup, @setups) })
+  (if standing.setup() is some(setup) { is_under_its_number(setup, @setups) })
     and (every _, shot in awaiting {
       standing is :restarted(before) | :checked(before) and came_before(before.check, shot.record)
     })
@@ -65,7 +65,7 @@ spec fn are_up_to_date(sightings: [MarkerSighting], markers: Map<Text, Position?
   }
 }
 
-spec fn is_listed(setup: Setup, setups: [Setup]) -> Bool {
+spec fn is_under_its_number(setup: Setup, setups: [Setup]) -> Bool {
   1 <= setup.number <= setups.size and identical(setups[setup.number - 1], setup)
 }
 

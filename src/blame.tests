@@ -85,7 +85,7 @@ fn play(start: Start, shots: [Shot]) -> Int {
     round.retain(earlier => earlier.marker != shot.marker)
     round.push(shot)
     outcome = job.add(shot.event())
-    reply = messages.reply(shot.event(), outcome, job)
+    reply = messages.reply(outcome, job)
     if reply.contains("Solved") { break }
     if not shot.mistake.is_out { expect not reply.contains("{shot.marker.name} doesn't fit") }
     if reply.contains("disagree") {

@@ -171,6 +171,6 @@ test "on a grid, the marker that's blamed is the one that's out at the setup's s
   // At ground scale D would be 121 mm out, which is farther than A.
   misread = tripod.check("a", at(612_000, 8_400_020, 3400.1))
   outcome = job.add(misread)
-  expect messages.reply(misread, outcome, job)
+  expect messages.reply(outcome, job)
     .starts_with("The markers disagree: a doesn't fit setup 1, off by 100.0 mm.")
 }

@@ -3,7 +3,7 @@
 // Coordinates are never patched. A correction is one more event, and the whole survey is then
 // worked out afresh, as if the marker had been right all along. So it can't reach only some of
 // them. The same goes for a change of grid.
-import ./events { Event, Marker }
+import ./events { Event, Marker, Name }
 import ./geometry { Metres, Position, Tolerance }
 import ./grids { Grid }
 import ./survey { Report, Survey }
@@ -133,7 +133,15 @@ pub data Recalculation {
   is_no_longer_ready: Bool = false,  // for points
 }
 
-pub type Outcome = applied(Report) | recalculated(Recalculation)
+// What came of adding an event to the job.
+pub type Outcome =
+  | entered(Marker)
+  | promoted(Name)
+  | sighted(marker: Name, Report)
+  | measured(point: Name, Report)
+  | moved(Report)
+  | resumed                      // after a restart, or by `stayed`
+  | recalculated(Recalculation)  // for a correction or a grid
 
 pub fn Job.add(edit self, event: Event) -> Outcome {
   // No earlier event is changed or dropped, even by a correction or a new grid.
@@ -142,11 +150,19 @@ pub fn Job.add(edit self, event: Event) -> Outcome {
 
   @events.push(event)
   if event is :grid(_) { @has_had_grid = true }
-  if event is not :correct(_) | :grid(_) { return :applied(@survey.apply(event)) }
-  corrected = replay(@survey.tolerance, @events)
-  recalculation = compare(@survey, corrected)
-  @survey = corrected
-  :recalculated(recalculation)
+  report = @survey.apply(event)  // For a correction or a grid, this only takes up a number.
+  match event {
+    :marker(marker) => :entered(marker)
+    :promote(name) => :promoted(name)
+    :check(sighting) => :sighted(sighting.name, report)
+    :point(sighting) => :measured(sighting.name, report)
+    :moved => :moved(report)
+    :restart | :stayed => :resumed
+    :correct(_) | :grid(_) => {
+      was = replace(edit @survey, replay(@survey.tolerance, @events))
+      :recalculated(compare(was, @survey))
+    }
+  }
 }
 
 fn compare(was: Survey, now: Survey) -> Recalculation {

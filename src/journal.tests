@@ -75,7 +75,7 @@ test "nothing is added to a journal that has been swapped for an older copy" {
 test "an event that was recorded survives a power cut, wherever the next one is cut off" {
   var journal = new_journal()
   Disk.power_loss_after = each(0..4)
-  was_saved = (journal.record(:moved) is :applied(_)) catch _ { false }
+  was_saved = (journal.record(:moved) is :moved(_)) catch _ { false }
   Disk.restart(each(0..10))
 
   var recovered = open("site")

@@ -1,33 +1,21 @@
 // What the operator is told.
-import ./events { Event }
+import ./events { Marker }
 import ./geometry { Metres, Position }
 import ./grids
 import ./job { Job, Outcome, Recalculation }
-import ./survey { Finding, Report, Setup, Survey, Suspect }
+import ./survey { Report, Setup, Survey, Suspect }
 
 // Says in one line what an event did. `job` is as the event left it.
-pub fn reply(event: Event, outcome: Outcome, job: Job) -> Text {
+pub fn reply(outcome: Outcome, job: Job) -> Text {
   survey = job.survey
-  report = match outcome {
-    :applied(applied) => applied
-    :recalculated(changes) => return describe_recalculation(changes, survey)
-  }
-
-  sentences: List<Text> = match event {
-    :marker(marker) if not job.has_had_grid and grids.could_be_utm(marker.position()) => [
-      "{marker.name} is a marker.",
-      "If that's UTM, enter `grid utm`.",
-    ]
-    :marker(marker) | :correct(marker) => ["{marker.name} is a marker."]
-    :promote(name) => ["{name} is a marker."]
-    :check(sighting) => {
-      finding = report.finding else panic("a marker's sighting has a finding")
-      describe_finding(sighting.name, finding, tally(report)) + advice_on_setup(report)
-    }
-    :point(sighting) => describe_point(sighting.name, report, survey)
-    :moved => tally(report) + [next_step(survey)]
-    :restart | :stayed => awaiting(survey) + [next_step(survey)]
-    :grid(_) => panic("a new grid has the job recalculated")
+  sentences: List<Text> = match outcome {
+    :entered(marker) => [now_a_marker(marker.name)] + reminder_of_utm(marker, job)
+    :promoted(name) => [now_a_marker(name)]
+    :sighted(marker, report) => describe_sighting(marker, report)
+    :measured(point, report) => describe_point(point, report, survey)
+    :moved(report) => tally(report) + [next_step(survey)]
+    :resumed => awaiting(survey) + [next_step(survey)]
+    :recalculated(changes) => describe_recalculation(changes, survey)
   }
 
   sentences.join(" ")
@@ -75,9 +63,11 @@ fn tally(report: Report) -> List<Text> {
   sentences
 }
 
-fn advice_on_setup(report: Report) -> List<Text> {
-  if not report.needs_fresh_setup { return [] }
-  ["Before measuring again, enter `moved` to solve a fresh setup."]
+fn now_a_marker(name: Str) -> Text { "{name} is a marker." }
+
+fn reminder_of_utm(marker: Marker, job: Job) -> List<Text> {
+  if job.has_had_grid or not grids.could_be_utm(marker.position()) { return [] }
+  ["If that's UTM, enter `grid utm`."]
 }
 
 fn describe_point(name: Str, report: Report, survey: Survey) -> List<Text> {
@@ -92,7 +82,8 @@ fn describe_point(name: Str, report: Report, survey: Survey) -> List<Text> {
 }
 
 // Says what was found, then what became of the waiting points, and then what to do.
-fn describe_finding(name: Str, finding: Finding, tally_of_points: [Text]) -> List<Text> {
+fn describe_sighting(name: Str, report: Report) -> List<Text> {
+  finding = report.finding else panic("a marker's sighting has a finding")
   (found, advice): (Text, Text) = match finding {
     :unknown_marker => ("There's no marker {name}, so this isn't used.", "Sight a known one.")
     :unconfirmed_marker =>
@@ -113,7 +104,12 @@ fn describe_finding(name: Str, finding: Finding, tally_of_points: [Text]) -> Lis
     :refined_setup(setup) => ("Refined {describe_setup(setup)}.", "Measure points.")
   }
 
-  [found] + tally_of_points + [advice]
+  var sentences = [found] + tally(report) + [advice]
+  if report.needs_fresh_setup {
+    sentences.push("Before measuring again, enter `moved` to solve a fresh setup.")
+  }
+
+  sentences
 }
 
 fn describe_miss(marker: Str, setup: Size, miss: Metres) -> Text {
@@ -133,22 +129,31 @@ fn describe_move(from: Setup, to: Setup) -> Text {
   "{length(shift)} and turned {min(turn, 360.0 - turn).to_fixed(3)} degrees"
 }
 
-fn describe_recalculation(changes: Recalculation, survey: Survey) -> Text {
-  var text = "Recalculated {setups(changes.setups)}."
-  if changes.removed > 0 { text += " {setups(changes.removed)} removed." }
+fn describe_recalculation(changes: Recalculation, survey: Survey) -> List<Text> {
+  var sentences: List<Text> = ["Recalculated {setups(changes.setups)}."]
+  if changes.removed > 0 { sentences.push("{setups(changes.removed)} removed.") }
   if changes.moved > 0 {
-    text += " {points(changes.moved)} moved, by up to {length(changes.largest_move)}."
+    sentences.push("{points(changes.moved)} moved, by up to {length(changes.largest_move)}.")
   }
 
-  if changes.confirmed > 0 { text += " {points(changes.confirmed)} newly confirmed." }
-  if changes.withdrawn > 0 { text += " {points(changes.withdrawn)} no longer confirmed." }
+  if changes.confirmed > 0 {
+    sentences.push("{points(changes.confirmed)} newly confirmed.")
+  }
+
+  if changes.withdrawn > 0 {
+    sentences.push("{points(changes.withdrawn)} no longer confirmed.")
+  }
+
   if changes.rejected > 0 {
-    text += " {points(changes.rejected)} no longer awaiting a check, to measure again."
+    sentences.push("{points(changes.rejected)} no longer awaiting a check, to measure again.")
   }
 
-  if changes.reprieved > 0 { text += " {points(changes.reprieved)} now awaiting a check." }
-  if changes.is_no_longer_ready { text += " {next_step(survey)}" }
-  text
+  if changes.reprieved > 0 {
+    sentences.push("{points(changes.reprieved)} now awaiting a check.")
+  }
+
+  if changes.is_no_longer_ready { sentences.push(next_step(survey)) }
+  sentences
 }
 
 fn points(count: Size) -> Text { count.with_noun("point", "points") }

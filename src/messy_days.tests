@@ -340,7 +340,7 @@ fn play(entered: [Mistake; 3], steps: [Step], noises: [Noise]) -> Job {
     day.push(Done { step, record: job.events.size, lift, ground })
     now = Model.of(entered, day)
     expect_same_lists(job, now)
-    reply = messages.reply(event, outcome, job)
+    reply = messages.reply(outcome, job)
     expect_news(" " + reply, event, was, now)
     if event is :correct(_) { expect_setup_news(reply, was, now) }
     if event is :point(measured) { expect_superseded(reply, measured.name, was) }

@@ -51,5 +51,5 @@ pub fn record_and_reply(edit journal: Journal, event: Event) {
 
   outcome = journal.record(event)
   job = journal.job
-  io.write_stdout("saved {job.survey.event_count}: {messages.reply(event, outcome, job)}\n")
+  io.write_stdout("saved {job.survey.event_count}: {messages.reply(outcome, job)}\n")
 }

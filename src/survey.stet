@@ -51,6 +51,15 @@ pub type Standing =
   | restarted(Frozen<SetupCheck>)  // This is the check before the points that are waiting.
   | checked(Frozen<SetupCheck>)    // This is the check before the next point.
 
+// Returns the setup that the instrument was last known to be on.
+pub fn Standing.setup(self) -> Setup? {
+  match self {
+    :unknown => none
+    :in_doubt(setup) => setup
+    :restarted(before) | :checked(before) => before.setup
+  }
+}
+
 // Nothing watched the instrument while no recorder ran.
 fn Standing.after_restart(self) -> Standing {
   if self is :checked(before) { :restarted(before) } else { self }
@@ -215,15 +224,12 @@ fn Survey.supersede(edit self, name: Str) -> Superseded? {
 
 // The check that `moved` ended stays ended.
 fn Survey.take_back_move(edit self) {
-  claim @departure is none
+  claim @departure is none and is_rightly_brought_back(old self, self, :stayed)
   claim if old @departure is none { identical(self, old self) }
   claim if old @departure is some(left) {
-    identical(@standing, left.standing)
-      and identical(@awaiting, left.awaiting)
-      and (every name, _ in left.awaiting { not @settled.has(name) })
-      and every name: Text {
-        left.awaiting.has(name) or identical(@settled.get(name), (old @settled).get(name))
-      }
+    (every name, _ in left.awaiting { not @settled.has(name) }) and every name: Text {
+      left.awaiting.has(name) or identical(@settled.get(name), (old @settled).get(name))
+    }
   }
 
   Departure { standing, awaiting } = @departure.take() else return
@@ -232,15 +238,7 @@ fn Survey.take_back_move(edit self) {
   @awaiting = awaiting
 }
 
-// Returns the setup that the instrument was last known to be on.
-pub fn Standing.setup(self) -> Setup? {
-  match self {
-    :unknown => none
-    :in_doubt(setup) => setup
-    :restarted(before) | :checked(before) => before.setup
-  }
-}
-
+// Adds the sighting to the check that's going on, and acts on what that check now shows.
 fn Survey.sight_marker(edit self, sighting: Sighting) -> Report {
   proved require @is_taking_a_sighting()
   claim only_settles(old self, self)
@@ -258,7 +256,7 @@ fn Survey.sight_marker(edit self, sighting: Sighting) -> Report {
     :same_setup(passed) => @continue_setup(passed, is_further)
     :refined_setup(check) => Report { finding: :refined_setup(@solve_setup(check)) }
     :new_setup(check, previous) => {
-      rejected = @fail_check(is_further)
+      rejected = @fail_check(is_further)  // No check can now confirm the last setup's points.
       Report { finding: :new_setup(@solve_setup(check), previous), rejected }
     }
   }
@@ -268,7 +266,8 @@ fn Survey.sight_marker(edit self, sighting: Sighting) -> Report {
 fn Survey.add_to_round(edit self, sighting: Sighting) -> Conclusion {
   proved require @is_taking_a_sighting()
 
-  // Nobody can tell whether such a sighting shows a move, so it can't be passed over.
+  // If the marker has no place, nobody can tell whether it shows a move. So it can't be passed
+  // over.
   position = @marker_position(sighting.name) else return :failed(:unconfirmed_marker)
   reference = Reference { position, reading: sighting.reading }
   latest = MarkerSighting { record: @event_count, marker: sighting.name, reference }
@@ -277,7 +276,7 @@ fn Survey.add_to_round(edit self, sighting: Sighting) -> Conclusion {
   @round.conclusion(latest, setup, @tolerance, @grid)
 }
 
-// Returns how many points that cost.
+// Puts the setup in doubt, rejects the points that depend on this check, and returns how many.
 fn Survey.fail_check(edit self, is_further: Bool) -> Size {
   claim only_settles(old self, self) and @awaiting.is_empty() and @round.judged.is_empty()
   claim @standing is :unknown | :in_doubt(_)
@@ -363,6 +362,7 @@ fn Survey.solve_setup(edit self, take check: Check) -> Setup {
   setup
 }
 
+// Judges the waiting points by a check that has passed, and makes it the check before the next one.
 fn Survey.continue_setup(edit self, take passed: SetupCheck, is_further: Bool) -> Report {
   proved require identical(@standing.setup(), passed.setup) and not @round.has_solved_setup
   proved require @is_of_this_round(passed.check)

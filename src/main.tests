@@ -2,34 +2,9 @@
 import server/scenarios {
   CommandResult, becomes_true, check_all_or_nothing, check_concurrent, run_command, start_command,
 }
-
-// The readings are simple enough to follow by hand. The instrument stands level with the prisms at
-// E 100 N 200, with A 30 m to the north and B 40 m to the east, and its zero faces north.
-const markers = "marker A 100 230 50\nmarker B 140 200 50\n"
-const check_a_and_b = "check A 0 90 30 1.5\ncheck B 90 90 40 1.5\n"
-const wall = "point wall 180 90 10 1.5 top course\n"
-
-fn record_lines(input: [u8]) -> CommandResult { run_command("site record", input: input) }
-
-// Runs a scene on a job that has its markers and its first setup, with the wall awaiting a check.
-fn with_job(scene: fn()) {
-  scenarios.run(main, autostart: false, () => {
-    expect run_command("site init") == CommandResult {}
-    expect record_lines(markers + check_a_and_b + wall) == CommandResult {
-      stdout: """
-        saved 1: Enter at least two known markers, or `help`.
-        saved 2: A is a marker.
-        saved 3: B is a marker.
-        saved 4: A is sighted. Sight another marker, well apart from it.
-        saved 5: Solved setup 1 at E 100.0000 N 200.0000 H 51.5000. Measure points.
-        saved 6: wall is awaiting a check.
-        1 point awaiting a check.
-
-        """,
-    }
-
-    scene()
-  })
+import ./end_to_end/site {
+  check_a_and_b, markers, record_lines, wall, with_empty_disk, with_job, with_new_job,
+  with_traverse,
 }
 
 test "after a restart, the recorder continues the setup if the instrument hasn't moved"
@@ -120,8 +95,7 @@ test "when two markers disagree, the one that's named is the one that doesn't fi
 
 test "a day of misread markers names one only when the setup has another in place" with scenarios {
   wall_again = "point wall 180 90 10 1.5 andén 3\n"
-  scenarios.run(main, autostart: false, () => {
-    expect run_command("site init") == CommandResult {}
+  with_new_job(() => {
     expect record_lines(markers + "marker C 100 170 50\n").exit_code == 0
 
     // There's no setup to judge by.
@@ -157,9 +131,7 @@ test "a day of misread markers names one only when the setup has another in plac
 }
 
 test "a setup that was solved from a wrong marker makes a good one look out" with scenarios {
-  scenarios.run(main, autostart: false, () => {
-    expect run_command("site init") == CommandResult {}
-
+  with_new_job(() => {
     // B is entered half a metre across the line from A, which turns the setup.
     entered = "marker A 100 230 50\nmarker B 140.3 200.4 50\nmarker C 100 170 50\n"
     expect record_lines(entered + check_a_and_b + "check C 180 90 30 1.5\n").stdout
@@ -176,7 +148,7 @@ test "the tolerance that a job starts with is the one that its checks are held t
     (" --tolerance 0.1", "30.1", true),
   )
 
-  scenarios.run(main, autostart: false, () => {
+  with_empty_disk(() => {
     expect run_command("site init{tolerance}") == CommandResult {}
     _ = record_lines(markers + check_a_and_b + wall + "check A 0 90 {distance} 1.5\n")
     expect run_command("site status").stdout.ends_with(
@@ -240,8 +212,7 @@ test "a marker that's out of place fails its check, though its note is in Latin-
 
 test "files that each begin with a byte-order mark can be joined" with scenarios {
   second_file = "\u{feff}# the second file\n\u{feff}marker C 100 170 50\n"
-  scenarios.run(main, autostart: false, () => {
-    expect run_command("site init") == CommandResult {}
+  with_new_job(() => {
     expect record_lines("\u{feff}" + markers + second_file) == CommandResult {
       stdout: """
         saved 1: Enter at least two known markers, or `help`.
@@ -330,8 +301,7 @@ test "a correction or a grid that takes the setup says so, and says what comes n
     with scenarios {
   change = each("correct B 140.5 200 50", "grid 1.01")
   news = "Recalculated 0 setups. 1 setup removed. Sight two markers to solve a setup.\n"
-  scenarios.run(main, autostart: false, () => {
-    expect run_command("site init") == CommandResult {}
+  with_new_job(() => {
     if each("line", "command") == "line" {
       expect record_lines("{markers}{check_a_and_b}{change}\n").stdout.ends_with("saved 6: {news}")
     } else {
@@ -345,17 +315,6 @@ test "only a marker that exists can be corrected" with scenarios {
   with_job(() => {
     expect run_command("site correct C -1 -2 -3")
       == CommandResult { exit_code: 1, stderr: "survey: there's no marker of that name\n" }
-  })
-}
-
-// The wall is confirmed from the first setup and promoted. A second setup, which stands at
-// E 100 N 210, is solved from it and A, and confirms the stair.
-fn with_traverse(scene: fn()) {
-  round = "check A 0 90 20 1.5\ncheck wall 180 90 20 1.5\n"
-  with_job(() => {
-    second_setup = "promote wall\nmoved\n{round}point stair 270 90 5 1.5\n{round}"
-    expect record_lines(check_a_and_b + second_setup).exit_code == 0
-    scene()
   })
 }
 
@@ -467,8 +426,7 @@ test "a command that's refused for UTM's limits names the marker, and saves noth
 }
 
 test "of `grid utm` and a marker that can't be UTM at once, only one is saved" with scenarios {
-  scenarios.run(main, autostart: false, () => {
-    expect run_command("site init") == CommandResult {}
+  with_new_job(() => {
     _ = record_lines("marker A 612000 8400100 3400\n")
     check_concurrent("site grid utm", "site correct A 8400100 612000 3400", reads: ["site status"])
   })
@@ -476,8 +434,7 @@ test "of `grid utm` and a marker that can't be UTM at once, only one is saved" w
 
 test "a marker that could be UTM gets a reminder, until the job has had any grid" with scenarios {
   grid = each("ground", "1", "utm")
-  scenarios.run(main, autostart: false, () => {
-    expect run_command("site init") == CommandResult {}
+  with_new_job(() => {
     lines = "marker A 8400000 612000 3400\ngrid utm\nmarker B 100000 0 9000\ncorrect A 612000 0 0\n"
     expect record_lines("{lines}grid {grid}\nmarker C 612000 0 0\n").stdout.lines()[1..] == [
       "saved 2: A is a marker.",
@@ -494,8 +451,7 @@ test "a marker that could be UTM gets a reminder, until the job has had any grid
 // At Andamarca, 100 m on the ground is 99.922 m on the grid. The wall is confirmed and promoted
 // once the job is on UTM, and the stair is awaiting a check.
 fn at_andamarca(scene: fn()) {
-  scenarios.run(main, autostart: false, () => {
-    expect run_command("site init") == CommandResult {}
+  with_new_job(() => {
     first = record_lines("""
       marker A 612000 8400099.9221 3400
       marker B 612079.9377 8400000 3400
@@ -625,8 +581,7 @@ fn nothing_to_take_back(line: Int) -> Text {
 
 test "a day of hasty moves costs only the point whose `moved` wasn't taken back in time"
     with scenarios {
-  scenarios.run(main, autostart: false, () => {
-    expect run_command("site init") == CommandResult {}
+  with_new_job(() => {
     first = record_lines("""
       marker A 100 230 50
       marker B 140 200 50
@@ -805,8 +760,7 @@ test "whatever fails around a hasty `moved`, the waiting point can still be conf
 }
 
 test "a day of stray spaces, reused names, a twisted tripod and lost setups" with scenarios {
-  scenarios.run(main, autostart: false, () => {
-    expect run_command("site init") == CommandResult {}
+  with_new_job(() => {
     first = record_lines("""
       marker A 100 230 50
       marker B 140 200 50
@@ -1044,8 +998,7 @@ test "replaced points are listed in record order, and follow corrections and gri
 }
 
 test "a zero that's a hair west of north is exported as a bearing of 0" with scenarios {
-  scenarios.run(main, autostart: false, () => {
-    expect run_command("site init") == CommandResult {}
+  with_new_job(() => {
     _ = record_lines(markers + "check A 0:00:00.01 90 30 1.5\ncheck B 90:00:00.01 90 40 1.5\n")
     expect run_command("site export out").exit_code == 0
     expect scenarios.read_file("out/setups.csv") == """
@@ -1061,7 +1014,7 @@ test "a zero that's a hair west of north is exported as a bearing of 0" with sce
 const earlier_job: [u8] = embed "samples/earlier_job.journal"
 
 test "an existing job opens with the same points in the same places" with scenarios {
-  scenarios.run(main, autostart: false, () => {
+  with_empty_disk(() => {
     scenarios.write_file("site/journal", earlier_job)
     expect run_command("site export out")
       == CommandResult { stdout: "3 confirmed, 1 to measure again\n" }
@@ -1081,7 +1034,7 @@ const numbered_note: [u8] = embed "samples/numbered_note.journal"
 
 test "a point that was saved with a number at the start of its note stays on the map"
     with scenarios {
-  scenarios.run(main, autostart: false, () => {
+  with_empty_disk(() => {
     scenarios.write_file("old/journal", numbered_note)
     expect run_command("old export out")
       == CommandResult { stdout: "1 confirmed, 0 to measure again\n" }
@@ -1102,7 +1055,5 @@ test "whatever fails, an export is whole or isn't there" with scenarios {
 }
 
 test "whatever fails, a new job is whole or isn't there" with scenarios {
-  scenarios.run(main, autostart: false, () => check_all_or_nothing("site init", reads: [
-    "site status",
-  ]))
+  with_empty_disk(() => check_all_or_nothing("site init", reads: ["site status"]))
 }

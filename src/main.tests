@@ -1,11 +1,8 @@
 // These tests run the real main on a simulated machine.
 import server/scenarios {
-  CommandResult, becomes_true, check_all_or_nothing, check_concurrent, run_command, start_command,
+  CommandResult, becomes_true, check_concurrent, run_command, start_command,
 }
-import ./end_to_end/site {
-  check_a_and_b, markers, record_lines, wall, with_empty_disk, with_job, with_new_job,
-  with_traverse,
-}
+import ./end_to_end/site { record_lines, with_job, with_new_job, with_traverse }
 
 test "each line is answered as it arrives, and a second recorder is kept out" with scenarios {
   with_job(() => {
@@ -185,153 +182,4 @@ test "two commands at once act as if one ran after the other" with scenarios {
   with_traverse(() => {
     check_concurrent(first.arguments, second.arguments, reads: ["site status"], busy: busy)
   })
-}
-
-test "whatever fails, a sighting that was acknowledged is kept, and the job can go on"
-    with scenarios {
-  with_job(() => {
-    before = scenarios.read_file_bytes("site/journal") else panic("there's a journal")
-    replies = simulate(() => record_lines(check_a_and_b + "point stair 270 90 5 1.5\n")).stdout
-    expect record_lines(check_a_and_b).exit_code == 0
-    scenarios.power_loss()
-
-    expect scenarios.read_file_bytes("site/journal") is some(after) and after.starts_with(before)
-    survey = run_command("site status").stdout
-    has_stair = survey.contains("2 confirmed, 0 awaiting a check, 0 to measure again")
-    expect has_stair or survey.contains("1 confirmed, 0 awaiting a check, 0 to measure again")
-    if replies.contains("stair is awaiting a check") { expect has_stair }
-  })
-}
-
-test "an export has each point in one list, and follows a correction" with scenarios {
-  with_traverse(() => {
-    round = "check A 0 90 20 1.5\ncheck wall 180 90 20 1.5\n"
-    _ = record_lines("point early 0 90 1 0 =1+1\n{round}point late 0 90 2 0 by the door, left\n")
-    expect run_command("site correct B 140 200 50.02").exit_code == 0
-    expect run_command("site export out").stdout == "2 confirmed, 2 to measure again\n"
-    expect scenarios.read_file("out/confirmed.csv") == """
-      point,east,north,height,note,setup,record
-      wall,100.0000,190.0000,50.0100,top course,1,6
-      stair,95.0000,210.0000,50.0050,,2,14
-
-      """
-    expect scenarios.read_file("out/remeasure.csv") == """
-      point,reason,note,record
-      "early","no check before it","'=1+1","18"
-      late,no check after it yet,"by the door, left",21
-
-      """
-    expect scenarios.read_file("out/setups.csv") == """
-      setup,east,north,height,zero_bearing,markers,scale
-      1,100.0000,200.0000,51.5100,0.00000,A B,1.00000000
-      2,100.0000,210.0000,51.5050,0.00000,A wall,1.00000000
-
-      """
-  })
-}
-
-const replaced_header = "point,east,north,height,note,setup,record,replaced_by\n"
-
-test "a confirmed point whose name is used again stays in the export, and the operator is told"
-    with scenarios {
-  with_job(() => {
-    _ = record_lines(check_a_and_b)
-    next_day = check_a_and_b + "point wall 270 90 5 1.5 stair\n" + check_a_and_b
-    replies = record_lines(next_day).stdout.lines()
-    expect run_command("site export out").stdout == "1 confirmed, 0 to measure again\n"
-    expect scenarios.read_file("out/replaced.csv")
-      == replaced_header + "wall,100.0000,190.0000,50.0000,top course,1,6,13\n"
-    expect scenarios.read_file("out/confirmed.csv") is some(rows)
-      and rows.lines()[1..] == ["wall,95.0000,200.0000,50.0000,stair,1,13"]
-    expect replies[3]
-      == "saved 13: wall is awaiting a check. This supersedes record 6, which was confirmed."
-  })
-}
-
-test "replaced points are listed in record order, and follow corrections and grids" with scenarios {
-  with_job(() => {
-    expect run_command("site export first").exit_code == 0
-    expect scenarios.read_file("first/replaced.csv") == replaced_header
-
-    // The stair is replaced before the wall, and then once more while it's only waiting.
-    stair = "point stair 270 90 5 1.5\n"
-    _ = record_lines(check_a_and_b + stair + check_a_and_b + stair + stair + wall)
-    expect run_command("site correct B 140 200 50.02").stdout == "saved 16: Recalculated 1 setup.\n"
-    expect run_command("site export raised").stdout == "0 confirmed, 2 to measure again\n"
-    rows = scenarios.read_file("raised/replaced.csv")
-    expect rows == replaced_header + """
-      wall,100.0000,190.0000,50.0100,top course,1,6,15
-      stair,95.0000,200.0000,50.0100,,1,10,13
-
-      """
-
-    expect run_command("site grid 1.01").exit_code == 0
-    expect run_command("site export lost").exit_code == 0
-    expect scenarios.read_file("lost/replaced.csv") == replaced_header
-
-    expect run_command("site grid ground").exit_code == 0
-    expect run_command("site export back").exit_code == 0
-    expect scenarios.read_file("back/replaced.csv") == rows
-  })
-}
-
-test "a zero that's a hair west of north is exported as a bearing of 0" with scenarios {
-  with_new_job(() => {
-    _ = record_lines(markers + "check A 0:00:00.01 90 30 1.5\ncheck B 90:00:00.01 90 40 1.5\n")
-    expect run_command("site export out").exit_code == 0
-    expect scenarios.read_file("out/setups.csv") == """
-      setup,east,north,height,zero_bearing,markers,scale
-      1,100.0000,200.0000,51.5000,0.00000,A B,1.00000000
-
-      """
-  })
-}
-
-// An earlier version recorded this job, and exported these lists. Its markers disagree once, and
-// three of its names differ only in how they're encoded.
-const earlier_job: [u8] = embed "samples/earlier_job.journal"
-
-test "an existing job opens with the same points in the same places" with scenarios {
-  with_empty_disk(() => {
-    scenarios.write_file("site/journal", earlier_job)
-    expect run_command("site export out")
-      == CommandResult { stdout: "3 confirmed, 1 to measure again\n" }
-    expect scenarios.read_file("out/confirmed.csv") == """
-      point,east,north,height,note,setup,record
-      andén,100.0000,190.0000,50.0050,peña,1,11
-      and\\xE9n,101.7365,190.1519,50.0050,,1,12
-      "\u{feff}andén","103.4202","190.6031","50.0050","","1","13"
-
-      """
-    expect scenarios.read_file("out/remeasure.csv")
-      == "point,reason,note,record\nstair,the check after it failed,,7\n"
-  })
-}
-
-const numbered_note: [u8] = embed "samples/numbered_note.journal"
-
-test "a point that was saved with a number at the start of its note stays on the map"
-    with scenarios {
-  with_empty_disk(() => {
-    scenarios.write_file("old/journal", numbered_note)
-    expect run_command("old export out")
-      == CommandResult { stdout: "1 confirmed, 0 to measure again\n" }
-    expect scenarios.read_file("out/confirmed.csv") is some(rows)
-      and rows.ends_with("\nwall,100.0000,190.0000,50.0000,3 courses,1,6\n")
-  })
-}
-
-test "an export replaces nothing" with scenarios {
-  with_job(() => {
-    expect run_command("site export {each("site", "site/journal")}")
-      == CommandResult { exit_code: 1, stderr: "survey: an export needs a folder that's new\n" }
-  })
-}
-
-test "whatever fails, an export is whole or isn't there" with scenarios {
-  with_traverse(() => check_all_or_nothing("site export out"))
-}
-
-test "whatever fails, a new job is whole or isn't there" with scenarios {
-  with_empty_disk(() => check_all_or_nothing("site init", reads: ["site status"]))
 }

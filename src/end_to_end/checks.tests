@@ -1,7 +1,8 @@
 // Checks: their tolerance, the points that they reject, and the marker that gets the blame.
 import server/scenarios { CommandResult, run_command }
 import ./site {
-  check_a_and_b, markers, record_lines, wall, with_empty_disk, with_job, with_new_job,
+  check_a_and_b, markers, record_lines, twisted_check, wall, with_empty_disk, with_job,
+  with_new_job,
 }
 
 fn disagreement(record: Int, finding: Str) -> Text {
@@ -54,7 +55,6 @@ test "the operator is told when a third marker withdraws a point, and so is the 
 
 test "a point that identical checks put away from its setup gets a true reason, and advice that works"
     with scenarios {
-  twisted_check = "check A 0.02 90 30 1.5\ncheck B 90.02 90 40 1.5\n"
   far = twisted_check + "point far 180.02 90 100 1.5\n" + twisted_check
   with_job(() => {
     replies = record_lines(far).stdout.lines()
@@ -65,6 +65,51 @@ test "a point that identical checks put away from its setup gets a true reason, 
       == "saved 12: The instrument hasn't moved. 1 point to measure again. Setup 1 continues. Before measuring again, enter `moved` to solve a fresh setup."
 
     expect record_lines("moved\n" + far).stdout.ends_with("1 point confirmed. Setup 2 continues.\n")
+  })
+}
+
+test "a twisted tripod costs only distant points, until `moved` gives it a fresh setup"
+    with scenarios {
+  with_new_job(() => {
+    expect record_lines(markers + check_a_and_b).exit_code == 0
+
+    result = record_lines("""
+      check A 0 90 30 1.5
+      check B 90 90 40 1.5
+      point far 180 90 100 1.5
+      check A 0.02 90 30 1.5
+      check B 90.02 90 40 1.5
+      point far 180.02 90 100 1.5
+      point near 180.02 90 5 1.5
+      check A 0.02 90 30 1.5
+      check B 90.02 90 40 1.5
+      moved
+      check A 0.02 90 30 1.5
+      check B 90.02 90 40 1.5
+      point far 180.02 90 100 1.5
+      check A 0.02 90 30 1.5
+      check B 90.02 90 40 1.5
+
+      """)
+    expect result.exit_code == 0 and result.stdout == """
+      saved 6: Sight two markers to show whether the instrument is still on setup 1.
+      saved 7: A fits setup 1, off by 0.0 mm. Sight another.
+      saved 8: The instrument hasn't moved. Setup 1 continues.
+      saved 9: far is awaiting a check.
+      saved 10: A fits setup 1, off by 10.5 mm. Sight another.
+      saved 11: The instrument hasn't moved. 1 point to measure again. Setup 1 continues.
+      saved 12: far is awaiting a check. This supersedes record 9.
+      saved 13: near is awaiting a check.
+      saved 14: A fits setup 1, off by 10.5 mm. Sight another.
+      saved 15: The instrument hasn't moved. 1 point confirmed. 1 point to measure again. Setup 1 continues. Before measuring again, enter `moved` to solve a fresh setup.
+      saved 16: Sight two markers to solve a setup.
+      saved 17: A is sighted. Sight another marker, well apart from it.
+      saved 18: Solved setup 2 at E 100.0000 N 200.0000 H 51.5000. Measure points.
+      saved 19: far is awaiting a check. This supersedes record 12.
+      saved 20: A fits setup 2, off by 0.0 mm. Sight another.
+      saved 21: The instrument hasn't moved. 1 point confirmed. Setup 2 continues.
+
+      """
   })
 }
 

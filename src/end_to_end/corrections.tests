@@ -2,7 +2,9 @@
 import server/scenarios {
   CommandResult, becomes_true, check_all_or_nothing, run_command, start_command,
 }
-import ./site { check_a_and_b, markers, record_lines, wall, with_job, with_new_job, with_traverse }
+import ./site {
+  check_a_and_b, markers, record_lines, twisted_check, wall, with_job, with_new_job, with_traverse,
+}
 
 test "only a marker that exists can be corrected" with scenarios {
   with_job(() => {
@@ -31,6 +33,56 @@ test "a correction or a grid that takes the setup says so, and says what comes n
       _ = record_lines(markers + check_a_and_b)
       expect run_command("site {change}") == CommandResult { stdout: "saved 6: {news}" }
     }
+  })
+}
+
+test "each correction or grid says how many setups it removes, and when markers are needed again"
+    with scenarios {
+  with_new_job(() => {
+    // There are two setups and three confirmed points. The replies don't count the point that has
+    // no check before it, or the wall's first measurement, which is replaced.
+    early = "point early 0 90 1 0\n"
+    first_setup = check_a_and_b + wall + check_a_and_b + wall + "point stair 270 90 5 1.5\n"
+    second_setup = "moved\n" + twisted_check + "point far 180.02 90 100 1.5\n" + twisted_check
+    expect record_lines(markers + early + first_setup + check_a_and_b + second_setup).exit_code == 0
+
+    expect run_command("site correct B 140.5 200 50") == CommandResult {
+      stdout: "saved 20: Recalculated 0 setups. 2 setups removed. 3 points no longer confirmed. Sight two markers to solve a setup.\n",
+    }
+
+    result = record_lines("""
+      correct B 140 200 50
+      marker C 100 170 50
+      check A 0.02 90 30 1.5
+      check B 90.02 90 40 1.5
+      point gate 270.02 90 8 1.5
+      check A 0.02 90 30 1.5
+      check C 180.02 90 30 1.5
+      correct C 100 169.5 50
+      correct C 100 170 50
+      grid 1.01
+      grid ground
+      moved
+      correct B 140 200 51
+
+      """)
+    expect result.exit_code == 0 and result.stdout == """
+      saved 21: Sight two markers to solve a setup.
+      saved 22: Recalculated 2 setups. 3 points newly confirmed.
+      saved 23: C is a marker.
+      saved 24: A fits setup 2, off by 0.0 mm. Sight another.
+      saved 25: The instrument hasn't moved. Setup 2 continues.
+      saved 26: gate is awaiting a check.
+      saved 27: A fits setup 2, off by 0.0 mm. Sight another.
+      saved 28: The instrument hasn't moved. 1 point confirmed. Setup 2 continues.
+      saved 29: Recalculated 0 setups. 1 point no longer confirmed. Setup 2 failed a check, so sight two markers.
+      saved 30: Recalculated 0 setups. 1 point newly confirmed.
+      saved 31: Recalculated 0 setups. 2 setups removed. 4 points no longer confirmed. Sight two markers to solve a setup.
+      saved 32: Recalculated 2 setups. 4 points newly confirmed.
+      saved 33: Sight two markers to solve a setup.
+      saved 34: Recalculated 1 setup. 1 setup removed. 4 points no longer confirmed.
+
+      """
   })
 }
 

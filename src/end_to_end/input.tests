@@ -2,8 +2,6 @@
 import server/scenarios { CommandResult, run_command }
 import ./site { check_a_and_b, markers, record_lines, with_job, with_new_job }
 
-fn latin_1(text: Str) -> List<u8> { text.char_list().map(char => u8(Int(char))) }
-
 test "a line that's turned down is named, and the rest are saved" with scenarios {
   with_job(() => {
     result = record_lines("point P 400 90 10 1.5\n\nmarker A 1 2 3\nmoved\npoint P 1 90 10 1.5")
@@ -28,6 +26,42 @@ test "a point with a space in its name or its prism's height is refused, and sav
     expect result.stderr.starts_with("line 3 wasn't saved: ") and result.stderr.contains("note")
   })
 }
+
+test "only a point's note is refused for beginning with a number, and `3rd` and `#3` aren't numbers"
+    with scenarios {
+  with_new_job(() => {
+    result = record_lines("""
+      marker A 100 230 50
+      marker B 140 200 50
+      check A 0 90 30 1.5
+      check B 90 90 40 1.5
+      point muro 3 180 90 10 1.5
+      point muro3 180 90 10 1 5
+      point muro3 180 90 10 1 .5 top
+      point muro3 180 90 10 1.5 -2
+      point muro3 180 90 10 1.5 3rd course
+      point 1 270 90 5 1.5 #3
+      check A 0 90 30 1.5 2
+      check B 90 90 40 1.5
+
+      """)
+    expect result.exit_code == 1 and result.stdout == """
+      saved 1: Enter at least two known markers, or `help`.
+      saved 2: A is a marker.
+      saved 3: B is a marker.
+      saved 4: A is sighted. Sight another marker, well apart from it.
+      saved 5: Solved setup 1 at E 100.0000 N 200.0000 H 51.5000. Measure points.
+      saved 6: muro3 is awaiting a check.
+      saved 7: 1 is awaiting a check.
+      saved 8: A fits setup 1, off by 0.0 mm. Sight another.
+      saved 9: The instrument hasn't moved. 2 points confirmed. Setup 1 continues.
+
+      """
+    expect result.stderr.lines().map(line => line.contains("note")) == [true, true, true, true]
+  })
+}
+
+fn latin_1(text: Str) -> List<u8> { text.char_list().map(char => u8(Int(char))) }
 
 test "a point whose note is in Latin-1 is saved and exported" with scenarios {
   with_job(() => {

@@ -9,6 +9,9 @@ pub const markers = "marker A 100 230 50\nmarker B 140 200 50\n"
 pub const check_a_and_b = "check A 0 90 30 1.5\ncheck B 90 90 40 1.5\n"
 pub const wall = "point wall 180 90 10 1.5 top course\n"
 
+// The tripod has twisted, but so little that both markers still fit.
+pub const twisted_check = "check A 0.02 90 30 1.5\ncheck B 90.02 90 40 1.5\n"
+
 pub fn record_lines(input: [u8]) -> CommandResult { run_command("site record", input: input) }
 
 // Runs a scene on a machine that has no job.

@@ -1,22 +1,7 @@
-// These tests run the real main on a simulated machine.
-import server/scenarios {
-  CommandResult, becomes_true, check_concurrent, run_command, start_command,
-}
+// The command line as a whole, on a simulated machine. The other tests that run the real main are
+// in end_to_end/, which has a file for each subject.
+import server/scenarios { CommandResult, check_concurrent, run_command }
 import ./end_to_end/site { record_lines, with_job, with_traverse }
-
-test "each line is answered as it arrives, and a second recorder is kept out" with scenarios {
-  with_job(() => {
-    first = start_command("site record")
-    first.type_text("check A 0 90 30 1.5\n")
-    expect becomes_true(1s, () => first.stdout().contains("saved 8: A fits"))
-    expect record_lines("moved\n")
-      == CommandResult { exit_code: 1, stderr: "survey: another recorder is running on this job\n" }
-
-    first.signal(:kill)
-    _ = first.wait_for_exit(1s)
-    expect record_lines("").stdout.starts_with("saved 9: 1 point awaiting a check.")
-  })
-}
 
 test "the exit codes" with scenarios {
   with_job(() => {

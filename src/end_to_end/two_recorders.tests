@@ -2,8 +2,10 @@
 // with commands from another terminal in between.
 import file_details
 import io
-import server/scenarios { HostProcess, becomes_true, main_host, run_command, start_command }
-import ./main
+import server/scenarios {
+  CommandResult, HostProcess, becomes_true, main_host, run_command, start_command,
+}
+import ./site { record_lines, with_job, with_new_job }
 
 type Route = same_folder | restored | hard_link | true_copy
 type Step = start(Route) | sight(recorder: u8) | bad_line(recorder: u8) | correct | grid
@@ -81,8 +83,7 @@ fn Camp.enter(self, pick: u8, line: Str, is_allowed: Bool) {
 }
 
 fn play(steps: [Step]) {
-  scenarios.run(main.main, autostart: false, () => {
-    expect run_command("site init").exit_code == 0
+  with_new_job(() => {
     var camp = Camp {}
     camp.start(:same_folder, 0)
     camp.enter(0, "marker A 100 230 50\n", true)
@@ -113,4 +114,18 @@ test "so it is for a second recorder by each route, whatever the first is given 
     with scenarios {
   next: Step = each(:sight(0), :bad_line(0), :sight(1), :correct, :grid)
   play([:start(each(Route.all)), next, :sight(0), :sight(1)])
+}
+
+test "each line is answered as it arrives, and a second recorder is kept out" with scenarios {
+  with_job(() => {
+    first = start_command("site record")
+    first.type_text("check A 0 90 30 1.5\n")
+    expect becomes_true(1s, () => first.stdout().contains("saved 8: A fits"))
+    expect record_lines("moved\n")
+      == CommandResult { exit_code: 1, stderr: "survey: another recorder is running on this job\n" }
+
+    first.signal(:kill)
+    _ = first.wait_for_exit(1s)
+    expect record_lines("").stdout.starts_with("saved 9: 1 point awaiting a check.")
+  })
 }

@@ -1,7 +1,7 @@
 // Checks: their tolerance, the points that they reject, and the marker that gets the blame.
 import server/scenarios { CommandResult, run_command }
 import ./site {
-  check_a_and_b, markers, record_lines, twisted_check, wall, with_empty_disk, with_job,
+  at_canal, check_a_and_b, markers, record_lines, twisted_check, wall, with_empty_disk, with_job,
   with_new_job,
 }
 
@@ -29,6 +29,29 @@ test "the tolerance that a job starts with is the one that its checks are held t
         "0 awaiting a check, 1 to measure again\n"
       }
     )
+  })
+}
+
+test "a check takes either face and the very edge of the tolerance, and passes over an unknown marker"
+    with scenarios {
+  at_canal(result => {
+    expect result.exit_code == 0 and result.stdout == """
+      saved 1: Enter at least two known markers, or `help`.
+      saved 2: A is a marker.
+      saved 3: B is a marker.
+      saved 4: C is a marker.
+      saved 5: A is sighted. Sight another marker, well apart from it.
+      saved 6: Solved setup 1 at E 100.0000 N 200.0000 H 51.5000. Measure points.
+      saved 7: Refined setup 1 at E 100.0000 N 200.0000 H 51.5000. Measure points.
+      saved 8: wall is awaiting a check.
+      saved 9: There's no marker c, so this isn't used. Sight a known one.
+      saved 10: A fits setup 1, off by 5.0 mm. Sight another.
+      saved 11: A fits setup 1, off by 0.0 mm. Sight another.
+      saved 12: The instrument hasn't moved. 1 point confirmed. Setup 1 continues.
+      saved 13: stair is awaiting a check.
+      saved 14: A doesn't fit setup 1, off by 5.1 mm. 1 point to measure again. Sight another.
+
+      """
   })
 }
 

@@ -55,3 +55,31 @@ test "a point that was saved with a number at the start of its note stays on the
       and rows.ends_with("\nwall,100.0000,190.0000,50.0000,3 courses,1,6\n")
   })
 }
+
+test "a job whose last record was cut short opens without it, and warns of that" with scenarios {
+  with_empty_disk(() => {
+    scenarios.write_file("torn/journal", numbered_note[..numbered_note.size - 40])
+    expect run_command("torn status") == CommandResult {
+      stdout: """
+        Tolerance: 20.0 mm
+        Grid: ground
+        Marker A: E 100.0000 N 230.0000 H 50.0000
+        Marker B: E 140.0000 N 200.0000 H 50.0000
+        Setup 1: E 100.0000 N 200.0000 H 51.5000, from A B
+        Points: 0 confirmed, 1 awaiting a check, 0 to measure again
+
+        """,
+      stderr: "survey: line 9 of the journal was cut short or damaged, and isn't used\n",
+    }
+  })
+}
+
+test "a job with a damaged record isn't exported" with scenarios {
+  with_empty_disk(() => {
+    scenarios.write_file("spoiled/journal", numbered_note.replace("230.0000", "231.0000"))
+    result = run_command("spoiled export monday")
+    expect result is CommandResult { exit_code: 3, stdout: "", .. }
+      and result.stderr.contains("damaged")
+    expect scenarios.read_file("monday/confirmed.csv") is none
+  })
+}

@@ -55,3 +55,28 @@ pub fn with_traverse(scene: fn()) {
     scene()
   })
 }
+
+// At the canal the tolerance is 5 mm. The wall is confirmed, and then the stair's check fails. The
+// scene is given that run's result.
+pub fn at_canal(scene: fn(CommandResult)) {
+  with_empty_disk(() => {
+    expect run_command("site init --tolerance 0.005") == CommandResult {}
+    first_run = record_lines("""
+      marker A 100 230 50
+      marker B 140 200 50
+      marker C 100 170 50
+      check A 0:00:00 90:00:00 30 1.5
+      check B 270 270 40 1.5
+      check C 180 90 30 1.5
+      point wall 180 90 10 1.5
+      check c 180 90 30 1.5
+      check A 0 90 30.005 1.5
+      check A 0 90 30 1.5
+      check B 90 90 40 1.5
+      point stair 270 90 5 1.5
+      check A 0 90 30.0051 1.5
+
+      """)
+    scene(first_run)
+  })
+}

@@ -7,6 +7,23 @@ pub fn at(east: Metres, north: Metres, height: Metres) -> Position {
   Position { east, north, height }
 }
 
+pub type Millimetres = Int
+
+pub fn in_metres(length: Millimetres) -> Metres { Metres.units(10 * length) }
+
+pub fn shifted(
+  position: Position,
+  east: Millimetres = 0,
+  north: Millimetres = 0,
+  height: Millimetres = 0,
+) -> Position {
+  at(
+    position.east + in_metres(east),
+    position.north + in_metres(north),
+    position.height + in_metres(height),
+  )
+}
+
 // `zero` is the bearing of the instrument's zero, in degrees. `scale` is how long a level metre is
 // on the grid that the places are given in.
 pub data Tripod { station: Position, zero: F64, scale: F64 = 1.0 }
@@ -59,15 +76,19 @@ pub fn Tripod.check_a_and_b(self) -> List<Event> { [@check("A", marker_a), @chec
 
 pub fn Tripod.twisted(self, degrees: F64) -> Tripod { Tripod { ..self, zero: @zero + degrees } }
 
-// Allows for the rounding of the readings.
-pub fn is_at(found: Position?, truth: Position) -> Bool {
-  found is some(position)
-    and F64(position.east - truth.east).abs() < 0.001
-    and F64(position.north - truth.north).abs() < 0.001
-    and F64(position.height - truth.height).abs() < 0.001
+// The straight distance, to the nearest 0.1 mm, is under the bound.
+pub fn is_near(found: Position?, truth: Position, bound: Metres) -> Bool {
+  position = found else return false
+  distance = F64(position.east - truth.east)
+    .hypot(F64(position.north - truth.north))
+    .hypot(F64(position.height - truth.height))
+  Metres.from_float(distance, :half_even) is some(rounded) and rounded < bound
 }
 
-// The ticket's formula for the scale of UTM, in its own words and before it's rounded.
+// Allows only for the rounding of the readings.
+pub fn is_at(found: Position?, truth: Position) -> Bool { is_near(found, truth, 0.001) }
+
+// UTM's scale by the formula in README.md, in floats and before it's rounded.
 pub fn utm_scale_at(markers: [Position]) -> F64 {
   count = F64(markers.size)
   east = (markers.sum(marker => F64(marker.east)) / count).clamp(100_000.0, 900_000.0)

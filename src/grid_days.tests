@@ -1,7 +1,7 @@
 // Plays days on a steep site in UTM, with the grid chosen and changed at any moment.
 import ./events { Event }
 import ./export
-import ./field { Tripod, at, is_at, marker_at, utm_scale_at }
+import ./field { Millimetres, Tripod, at, is_at, marker_at, shifted, utm_scale_at }
 import ./geometry { Metres, Position, Scale }
 import ./grids { Grid }
 import ./job { Job }
@@ -27,14 +27,14 @@ fn entries() -> List<Event> {
 
 fn sight(place: Place) -> Event { tripod.check(place.name, place.ground) }
 
-type Millimetres = Int where -60 <= it <= 60
+type Slip = Millimetres where -60 <= it <= 60
 
 type Chore =
   | sight(Place)
   | measure(Place)
   | traverse(to: Place, from: Place, Place)
   | promote(Place)
-  | correct(Place, east: Millimetres, height: Millimetres)
+  | correct(Place, east: Slip, height: Slip)
   | knocked_sight(Place)
   | moved
   | hasty_move
@@ -49,12 +49,9 @@ fn events_of(chore: Chore) -> List<Event> {
       check + events_of(:measure(to)) + check + [Event.promote(to.name), :moved]
     }
     :promote(place) => [:promote(place.name)]
-    :correct(place, east, height) => {
-      var position = place.ground
-      position.east += Metres.units(10 * east)
-      position.height += Metres.units(10 * height)
-      [:correct(marker_at(place.name, position))]
-    }
+    :correct(place, east, height) => [
+      :correct(marker_at(place.name, shifted(place.ground, east: east, height: height))),
+    ]
     :knocked_sight(place) => [tripod.twisted(0.05).check(place.name, place.ground)]
     :moved => [:moved]
     :hasty_move => [:moved, :stayed]

@@ -1,6 +1,6 @@
 import ./field {
-  Tripod, at, first_stand, is_at, marker_a, marker_b, marker_c, marker_at, second_stand, stair,
-  wall,
+  Millimetres, Tripod, at, first_stand, is_at, is_near, marker_a, marker_at, marker_b, marker_c,
+  second_stand, shifted, stair, wall,
 }
 
 // The first setup rests on A and B, and measures the wall. The second rests on the wall and A, and
@@ -27,7 +27,7 @@ fn Job.correct(edit self, name: Str, position: Position) -> Recalculation {
 test "a correction reaches a setup that depends on the marker through another setup" {
   // An error across the line from A to B turns the whole map, and no check can see it.
   var job = Job.new(0.02, traverse(at(1060, 2000.5, 3403)))
-  expect job.survey.position_of("stair") is some(found) and not is_at(found, stair)
+  expect job.survey.position_of("stair") is some(found) and not is_near(found, stair, 0.002)
 
   expect job.correct("B", marker_b) is Recalculation { setups: 2, moved: 2, withdrawn: 0, .. }
   expect is_at(job.survey.position_of("wall"), wall)
@@ -55,29 +55,25 @@ test "a promoted marker that's corrected no longer depends on its point" {
   expect job.survey.position_of("wall") is none and is_at(job.survey.position_of("stair"), stair)
 }
 
-type Millimetres = Int where -80 <= it <= 80
-
-fn near_b(east: Millimetres, north: Millimetres) -> Position {
-  at(marker_b.east + Metres.units(10 * east), marker_b.north + Metres.units(10 * north), 3403)
-}
+type Slip = Millimetres where -80 <= it <= 80
 
 test "whenever a correction comes, it's as if the marker had been right all along" (
-  wrong: (Millimetres, Millimetres),
-  right: (Millimetres, Millimetres),
+  wrong: (Slip, Slip),
+  right: (Slip, Slip),
   when: u8,
 ) {
-  events = traverse(near_b(wrong.0, wrong.1))
+  events = traverse(shifted(marker_b, wrong.0, wrong.1))
   corrected_after = 1 + Int(when) % (events.size - 1)
   var job = Job.new(0.02, [])
   for index, event in events {
     _ = job.add(event)
-    if index == corrected_after { _ = job.correct("B", near_b(right.0, right.1)) }
+    if index == corrected_after { _ = job.correct("B", shifted(marker_b, right.0, right.1)) }
   }
 
   expect job == Job.new(0.02, job.events)
 
   // An unused marker takes the correction's place, so that the records have the same numbers.
-  var right_events = traverse(near_b(right.0, right.1))
+  var right_events = traverse(shifted(marker_b, right.0, right.1))
   right_events.insert(corrected_after + 1, :marker(marker_at("C", marker_c)))
   all_along = Job.new(0.02, right_events).survey
   expect job.survey.setups == all_along.setups
@@ -112,9 +108,7 @@ fn network(recorded: [Position], legs: [Leg]) -> List<Event> {
   events
 }
 
-fn is_near(found: Position?, truth: Position) -> Bool {
-  found is some(position) and geometry.distance(position, truth) < 0.005
-}
+const network_bound: Metres = 0.005
 
 test "a correction reaches the end of a traverse of twelve setups" {
   truth = [0, 1, 2].map(number => network_place(number))
@@ -124,13 +118,13 @@ test "a correction reaches the end of a traverse of twelve setups" {
   var job = Job.new(0.02, network([truth[0], at(1040.4657, 1957.1821, 3401), truth[2]], legs))
   for number in 3..15 {
     expect job.survey.position_of("M{number}") is some(found)
-      and not is_near(found, network_place(number))
+      and not is_near(found, network_place(number), network_bound)
   }
 
   expect job.correct("M1", truth[1])
     is Recalculation { setups: 12, moved: 12, confirmed: 0, withdrawn: 0, .. }
   for number in 3..15 {
-    expect is_near(job.survey.position_of("M{number}"), network_place(number))
+    expect is_near(job.survey.position_of("M{number}"), network_place(number), network_bound)
     expect job.survey.marker_position("M{number}") == job.survey.position_of("M{number}")
   }
 }
@@ -141,7 +135,7 @@ type Entered = Int where 0 <= it <= 2
 test "in any network, a correction reaches all that depends on the marker, and nothing else" (
   picks: Picks,
   wrong: Entered,
-  error: (Millimetres, Millimetres, Millimetres),
+  error: (Slip, Slip, Slip),
   when: u8,
 ) {
   var legs = List<Leg>(), depends = [0, 1, 2].map(number => number == wrong)
@@ -154,9 +148,7 @@ test "in any network, a correction reaches all that depends on the marker, and n
 
   truth = [0, 1, 2].map(number => network_place(number))
   var recorded = copy truth
-  recorded[wrong].east += Metres.units(10 * error.0)
-  recorded[wrong].north += Metres.units(10 * error.1)
-  recorded[wrong].height += Metres.units(10 * error.2)
+  recorded[wrong] = shifted(truth[wrong], error.0, error.1, error.2)
   events = network(recorded, legs)
   uncorrected = Job.new(0.02, events).survey
 
@@ -170,7 +162,8 @@ test "in any network, a correction reaches all that depends on the marker, and n
   expect job.survey.setups.map(setup => setup.pose) == all_along.setups.map(setup => setup.pose)
   for number in 3..depends.size {
     found = job.survey.position_of("M{number}")
-    expect is_near(found, network_place(number)) and found == all_along.position_of("M{number}")
+    expect is_near(found, network_place(number), network_bound)
+      and found == all_along.position_of("M{number}")
     if not depends[number] { expect found == uncorrected.position_of("M{number}") }
   }
 }
@@ -251,7 +244,7 @@ test "what comes between `moved` and `stayed` counts as if there had been no `mo
   between: Event = each(
     :marker(marker_at("C", marker_c)),
     :promote("stair"),
-    :correct(marker_at("B", near_b(0, 30))),
+    :correct(marker_at("B", shifted(marker_b, 0, 30))),
     :correct(marker_at("B", at(1061, 2000, 3403))),
     :grid(:fixed(1.0001)),
     :restart,

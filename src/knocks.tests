@@ -1,14 +1,14 @@
 // Knocks the tripod after a check, by any amount and among markers in any directions. The models of
 // days use knocks so plain that sightings from before and after one can never agree. These can.
 import ./events { Event }
-import ./field { Tripod, at, is_at, marker_at }
+import ./field { Millimetres, Tripod, at, is_at, marker_at, shifted }
 import ./geometry { Metres, Position }
 import ./survey { Survey }
 
 const tripod = Tripod { station: at(1000, 2000, 3401), zero: 73.0 }
 
 type Bearing = Int where 0 <= it < 360
-type Millimetres = Int where -60 <= it <= 60
+type Shift = Millimetres where -60 <= it <= 60
 type Twist = Int where -3600 <= it <= 3600  // in seconds of arc
 type Passes = Int where 1 <= it <= 3
 type Picks = List<u8> where it.size <= 5
@@ -26,7 +26,7 @@ test "once a marker shows a knock, points wait for two that have been sighted si
   has_third_marker: Bool,
   has_points: Bool,
   passes: Passes,
-  knock: (Millimetres, Millimetres, Twist),
+  knock: (Shift, Shift, Twist),
   picks: Picks,
 ) {
   count = if has_third_marker { 3 } else { 2 }
@@ -43,8 +43,7 @@ test "once a marker shows a knock, points wait for two that have been sighted si
 
   old_pose = survey.setups[0].pose
   var knocked = tripod.twisted(F64(knock.2) / 3600.0)
-  knocked.station.east += Metres.units(10 * knock.0)
-  knocked.station.north += Metres.units(10 * knock.1)
+  knocked.station = shifted(tripod.station, knock.0, knock.1)
 
   // The markers come in any order, and then all of them in turn.
   var sighted = Set<Int>(), has_shown = false

@@ -5,12 +5,13 @@
 // no geometry, and can still say how far out a point is when no check could have seen it.
 import ./events { Event, Sighting }
 import ./export
-import ./field { Tripod, at, marker_at }
+import ./field { Millimetres, Tripod, at, in_metres, is_near, marker_at }
 import ./geometry { Metres, Position }
 import ./job { Job }
 import ./messages
 
 const tolerance: Metres = 0.05
+const noise_bound: Metres = 0.025  // This allows for three setups in a row.
 
 // The first three are entered as markers. The others have to be measured and promoted.
 table Place | ground: Position {
@@ -21,8 +22,8 @@ table Place | ground: Position {
   tower     | at(962, 2012, 3405)
 }
 
-type Mistake = Int where -1 <= it <= 1  // in metres of height
-type Noise = Int where -2 <= it <= 2    // in millimetres, and twice that in seconds of arc
+type Mistake = Int where -1 <= it <= 1        // in metres of height
+type Noise = Millimetres where -2 <= it <= 2  // and twice that in seconds of arc
 
 type Step =
   | sight(Place)
@@ -189,18 +190,10 @@ fn Model.refuses(self, step: Step) -> Bool {
   }
 }
 
-// The bound allows for the noise of three setups in a row.
-fn is_near(found: Position, truth: Position) -> Bool {
-  F64(found.east - truth.east)
-      .hypot(F64(found.north - truth.north))
-      .hypot(F64(found.height - truth.height))
-    < 0.025
-}
-
 fn expect_same_lists(job: Job, model: Model) {
   lists = export.lists(job.survey)
   expect lists.confirmed.map(point => copy point.name).sorted() == model.map.keys().sorted()
-  expect lists.confirmed.all(point => is_near(point.position, model.map[point.name]))
+  expect lists.confirmed.all(point => is_near(point.position, model.map[point.name], noise_bound))
   expect lists.remeasure.map(errand => copy errand.name).sorted()
     == model.measured.keys().filter(name => not model.map.has(name)).sorted()
   expect job.survey.awaiting.keys().sorted() == model.waiting.keys().sorted()
@@ -210,7 +203,8 @@ fn expect_same_lists(job: Job, model: Model) {
   expect lists.replaced.size == model.replaced.size
   for index, expected in model.replaced.sorted_by(each => each.record) {
     row = lists.replaced[index]
-    expect row.point.name == expected.name and is_near(row.point.position, expected.position)
+    expect row.point.name == expected.name
+      and is_near(row.point.position, expected.position, noise_bound)
     expect row.point.shot.record == expected.record and row.replaced_by == expected.replaced_by
   }
 }
@@ -286,7 +280,7 @@ fn expect_blame(reply: Str, model: Model) {
 
 fn unsteady(tripod: Tripod, name: Str, ground: Position, noise: Noise) -> Sighting {
   var reading = tripod.twisted(F64(2 * noise) / 3600.0).read(ground)
-  reading.distance += Metres.units(10 * noise)
+  reading.distance += in_metres(noise)
   Sighting { name, reading }
 }
 
@@ -449,5 +443,6 @@ test "a knock that's put back costs the waiting points, if any marker was sighte
 test "but no check can see one that's put back before the next sighting of a marker" {
   check = steps_of(:check(:a, :b))
   survey = play([0; 3], check + [Step.knock, :measure(:gate), :put_back] + check, []).survey
-  expect survey.position_of("gate") is some(gate) and is_near(gate, lifted(Place.gate.ground, -1))
+  expect survey.position_of("gate") is some(gate)
+    and is_near(gate, lifted(Place.gate.ground, -1), noise_bound)
 }

@@ -1,18 +1,11 @@
 #!/usr/bin/env python3
 """Kills the built recorder again and again as sightings pour in, while another process corrects a
 marker. Every sighting that was acknowledged has to be confirmed in the end."""
-import csv
-import os
 import subprocess
 
-PROGRAM = os.environ["PROGRAM"]
+from program import PROGRAM, export, survey
+
 CHECK = "check A 0 90 30 1.5\ncheck B 90 90 40 1.5\n"
-
-
-def survey(*arguments, lines=""):
-    subprocess.run(
-        [PROGRAM, "site", *arguments], input=lines, text=True, check=True, stdout=subprocess.DEVNULL
-    )
 
 
 def read_journal():
@@ -43,9 +36,7 @@ for run in range(20):
     assert read_journal().startswith(before), "the journal's earlier bytes changed"
 
 survey("record", lines=CHECK)
-survey("export", "out")
-with open("out/confirmed.csv") as file:
-    rows = list(csv.DictReader(file))
+rows = export("out")["confirmed"]
 
 assert len(acknowledged) >= 200 and acknowledged <= {row["point"] for row in rows}
 

@@ -6,25 +6,18 @@ season takes back a hasty `moved` before each closing check, and a fourth number
 at each setup.
 
 The journal is written here, since recording it would wait for the disk 100,000 times."""
-import csv
 import filecmp
 import json
 import math
 import os
 import random
-import subprocess
 import zlib
 
-PROGRAM = os.environ["PROGRAM"]
+from program import export, survey
+
 TOP = os.getcwd()
 A, B = (812000.0, 8523000.0, -20.0), (812200.0, 8523000.0, -8.0)
 rng = random.Random(1)
-
-
-def survey(*arguments, lines=""):
-    subprocess.run(
-        [PROGRAM, "site", *arguments], input=lines, text=True, check=True, stdout=subprocess.DEVNULL
-    )
 
 
 def somewhere():
@@ -48,16 +41,10 @@ def marker(name, position):
     return {"marker": dict(zip(["name", "east", "north", "height"], [name, *position]))}
 
 
-def rows_of(path):
-    with open(path) as file:
-        return list(csv.DictReader(file))
-
-
-def errors_in_export(folder, truth):
-    survey("export", folder)
+def errors_in(lists, truth):
     return [
         math.dist(truth[int(row["record"])], [float(row[axis]) for axis in ("east", "north", "height")])
-        for row in rows_of(f"{folder}/confirmed.csv") + rows_of(f"{folder}/replaced.csv")
+        for row in lists["confirmed"] + lists["replaced"]
     ]
 
 
@@ -89,21 +76,22 @@ def write_season(folder, scale, before_closing=(), names=100_000):
 
 
 def expect_all_in_place(folder, truth, replaced=0):
-    errors = errors_in_export(folder, truth)
+    lists = export(folder)
+    errors = errors_in(lists, truth)
     assert len(errors) == len(truth), len(errors)
     assert max(errors) < 0.02, max(errors)
-    assert len(rows_of(f"{folder}/replaced.csv")) == replaced
+    assert len(lists["replaced"]) == replaced
 
 
 truth = write_season("ground", scale=1)
-assert max(errors_in_export("before", truth)) > 0.5
+assert max(errors_in(export("before"), truth)) > 0.5
 survey("correct", "B", *map(str, B))
 survey("record", lines="moved\n")
 survey("status")
 expect_all_in_place("after", truth)
 
 survey("grid", "utm")
-assert errors_in_export("wrong_grid", truth) == []
+assert errors_in(export("wrong_grid"), truth) == []
 survey("grid", "ground")
 survey("export", "back")
 for name in ("confirmed.csv", "remeasure.csv", "setups.csv"):
@@ -111,7 +99,7 @@ for name in ("confirmed.csv", "remeasure.csv", "setups.csv"):
 
 truth = write_season("utm", scale=1.0008)  # UTM's scale at A and B, to two parts in a million
 survey("correct", "B", *map(str, B))
-assert errors_in_export("wrong_grid", truth) == []
+assert errors_in(export("wrong_grid"), truth) == []
 survey("record", lines="grid 0.999\ngrid utm\n")
 survey("status")
 expect_all_in_place("after", truth)

@@ -1,11 +1,11 @@
 #!/usr/bin/env python3
 """Copies a job with the real `mv` and `cp` while the built recorder runs on it, and starts a second
 recorder on the copy, for an instrument at E 140 N 230."""
-import csv
 import os
 import subprocess
 
-PROGRAM = os.environ["PROGRAM"]
+from program import PROGRAM, export, survey
+
 TOP = os.getcwd()
 FIRST_CHECK = ["check A 0 90 30 1.5", "check B 90 90 40 1.5"]
 SECOND_CHECK = ["check A 270 90 40 1.5", "check B 180 90 30 1.5"]
@@ -30,16 +30,15 @@ def enter(recorder, lines):
 
 
 def map_of(job):
-    subprocess.run([PROGRAM, job, "export", f"{job}.out"], check=True, stdout=subprocess.DEVNULL)
-    with open(f"{job}.out/confirmed.csv") as file:
-        return {row["point"]: (row["east"], row["north"]) for row in csv.DictReader(file)}
+    rows = export(f"{job}.out", job=job)["confirmed"]
+    return {row["point"]: (row["east"], row["north"]) for row in rows}
 
 
 def play(folder, copying, copy):
     """Returns the two recorders' exit codes."""
     os.mkdir(f"{TOP}/{folder}")
     os.chdir(f"{TOP}/{folder}")
-    subprocess.run([PROGRAM, "site", "init"], check=True)
+    survey("init")
     with start("site") as first:
         enter(first, ["marker A 100 230 50", "marker B 140 200 50"])
         subprocess.run(copying, shell=True, check=True)

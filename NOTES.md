@@ -24,9 +24,6 @@ None.
 ## Other rules that a user would notice
 
 ### Checks and setups
-- The tolerance is a straight distance in three dimensions. It's 20 mm unless `init` sets it, and is
-  fixed for the job.
-- Every start of `record` counts as a restart, even after a clean exit.
 - A check takes the latest sighting of each marker since the last point, `moved` or restart. Two of
   its markers have to be over 50 tolerances apart on the map, which is 1 m by default.
 - One marker out of place fails a check at once, whether it's sighted first or last. A later check
@@ -38,7 +35,7 @@ None.
 - Sighting a marker again that was in place begins another pass over the check's markers. Those that
   an earlier pass saw in place don't count toward the two that it takes to solve a move.
 - A setup's position comes from the check that solved it. Later checks only confirm it.
-- A sighting of an unknown marker is saved and never used.
+- A sighting of an unknown marker is saved, and isn't used even if that marker is entered later.
 - When markers disagree, two that are out by the same distance to 0.1 mm are tied. After a `moved`
   that isn't taken back, there's no setup to judge them by. A reply that names none gives the largest
   miss from the instrument's position that fits them all best.
@@ -68,18 +65,16 @@ None.
   unknown marker, and a refused line doesn't.
 
 ### Corrections and grids
-- A correction means that the marker was wrong all along, and a change of grid is judged and answered
-  in the same way. Either can reject waiting points, or set rejected ones waiting again, and its reply
-  counts each of those. A marker that has physically moved needs a new name.
+- A correction or a grid can reject waiting points, or set rejected ones waiting again, and its reply
+  counts each of those.
 - For that reply, a setup whose scale alone changes counts as recalculated. A job is ready for points
   if its saved lines leave it so, whether or not a recorder is running. A restart ends that, and so
   does a `moved`, even while it can still be taken back. Only the command's own reply has the news,
   and not a recorder that's beside it.
 - A promoted marker follows grids, and corrections to the markers behind it, but not later
   measurements of its point. If one of those means that the point wasn't confirmed when it was
-  promoted, sighting it fails a check until it's promoted again. Correcting the marker itself gives it
-  fixed coordinates, and leaves the exported point as it was measured.
-- A `promote` that was refused never counts, whatever grid or correction comes later.
+  promoted, sighting it fails a check until it's promoted again. Correcting the marker itself leaves
+  the exported point as it was measured.
 - Choosing the same grid again is saved. `grid 1` has the map of `ground`, but `status` shows it as a
   fixed scale. Zeros after a fixed scale's eighth decimal are ignored.
 - Whether a marker fits a setup goes by the setup's scale, and whether a check's markers agree goes by
@@ -92,8 +87,8 @@ None.
 - Any saved `grid` ends the reminder about UTM, even `grid ground`. A refused one doesn't.
 
 ### Input
-- Input is lines of text, which a person types or an adapter pipes in. A line with a bad number, or a
-  control character in a name or a note, is refused: it isn't saved, and fails no check.
+- A line with a bad number, or a control character in a name or a note, is refused: it isn't saved,
+  and fails no check.
 - A line ends in LF or CR LF. One with a carriage return or a form feed inside it is refused whole. So
   is a last line with no newline, since its last number may have been cut short.
 - A number at the start of a point's note is reported before any other mistake in its name or reading.
@@ -106,7 +101,6 @@ None.
 ### Exports and the journal
 - In the export, a name or a note that a spreadsheet could take for a formula gets a `'` in front.
 - A bearing in the export is under 360, so one that rounds to 360 is 0.00000.
-- An export never replaces a folder, so an earlier one keeps the coordinates that it had.
 - The recorder stops if the disk fails.
 - A recorder finds out that another has started on its journal only when it next has something to
   save. It stops then, even if the other saved no sighting or has ended. The other's start is an
@@ -114,5 +108,5 @@ None.
 - Before a run adds to a journal that another wrote last, it adds a blank line. If the last record
   reaches a new 4 KB block, it fills that block with spaces, and repeats the record after it.
 - A torn line in the journal stays there, unused, and each command warns of it. Damage to the last
-  record looks the same. Damage to an earlier one stops every command, and names the record, so long
-  as the number of some later record can still be read.
+  record looks the same. Damage to an earlier one is reported with that record's number, so long as
+  the number of some later record can still be read.

@@ -12,6 +12,15 @@ check A 0 90 30 1.5
 check B 90 90 40 1.5
 point wall 180 90 10 1.5 top course
 END
+diff - first <<'END'
+saved 1: Enter at least two known markers, or `help`.
+saved 2: A is a marker.
+saved 3: B is a marker.
+saved 4: A is sighted. Sight another marker, well apart from it.
+saved 5: Solved setup 1 at E 100.0000 N 200.0000 H 51.5000. Measure points.
+saved 6: wall is awaiting a check.
+1 point awaiting a check.
+END
 
 survey site record > second <<'END'
 check A 0 90 30.003 1.5

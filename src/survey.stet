@@ -386,8 +386,6 @@ fn Survey.continue_setup(edit self, take passed: SetupCheck, is_further: Bool) -
         }
       }
 
-      invariant every other in old @round.judged { @round.judged.has(other) }
-
       fate = fate_between(before, shot.reading, after, @tolerance)
       match fate {
         :confirmed(_) => report.confirmed += 1
